@@ -1,0 +1,22 @@
+# Notes
+
+## Open questions
+SPEC.md is a brief, so these are our readings of it.
+- **What counts as passing the lead horse?** On the tune's last beat she rides a ring beside his,
+  level with him or behind him, and that beat's turn carries her ahead of him. Passing him earlier
+  does no harm and wins nothing.
+- **What do gaps, benches and poles do?** She can't stand in a gap or on a pole. She swings round a
+  pole to the place beyond it, and from a bench she leaps gaps.
+- **Which figures step?** Only the ostrich. The horses are still bolted down.
+- **When do gears contradict each other?** When two engaged gears ask different amounts of one ring.
+  Two that ask the same amount may run together.
+
+## Rules that must always hold
+1. After each step, every ring turns by the whole number of places that the engaged gears give it,
+   and carries everything aboard.
+2. The engaged gears never contradict each other. A lever refuses only if they would, and the reason
+   that it shows is true.
+3. Figures on the same ring keep their order unless they step.
+4. I never end up in a gap, a pole or a horse, and a move that's refused costs me nothing.
+5. I win if, and only if, I have every plume and pass the lead horse on the tune's last beat.
+6. Every ride can be won, and a hint never leads me astray.
