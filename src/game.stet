@@ -1,0 +1,138 @@
+// One ride on the carousel: what each move does, and how the ride is won.
+import ./carousel { Carousel, Direction, Obstacle, Plan, Plume, Spot, find_mark, is_turned }
+import ./gears { Amounts, Clash, Gearbox, Lever, Paces }
+
+pub type Move = step(Direction) | wait | pull
+
+pub type Refusal = blocked(Obstacle) | jammed(Clash) | no_lever | tune_over
+
+pub type Outcome = playing | won | lost
+
+pub type Game {
+  pub readonly carousel: Carousel,
+  pub readonly gearbox: Gearbox,
+  pub readonly ostrich: Spot,
+  pub readonly lead_horse: Spot,
+  pub readonly missing: List<Plume>,
+  pub readonly beats_left: Size,
+  // Whether the latest turn carried her past the lead horse.
+  pub readonly has_just_passed: Bool = false,
+}
+  // She's never in a gap, a pole or a horse.
+  claim @carousel.tile_at(@ostrich).is_footing()
+  // The horse that she has to pass is the one that's drawn.
+  claim @carousel.tile_at(@lead_horse) == :lead_horse
+
+// The ostrich starts at the plan's @, and she has to gather every plume that's on it.
+pub fn Game.new(plan: Plan, paces: Paces, take levers: List<Lever>, beats: Size) -> Game {
+  rings = Carousel.from_plan(plan)
+  ostrich = find_mark(plan, '@') else panic("the plan has no ostrich")
+  lead_horse = find_mark(plan, 'H') else panic("the plan has no lead horse")
+  if not rings.tile_at(ostrich).is_footing() or rings.tile_at(lead_horse) != :lead_horse {
+    panic("the plan was misread")
+  }
+
+  Game {
+    carousel: rings,
+    gearbox: Gearbox.new(paces, levers) catch _ { panic("the gears start jammed") },
+    ostrich,
+    lead_horse,
+    missing: Plume.all.filter(plume => rings.has(:plume(plume))),
+    beats_left: beats,
+  }
+}
+
+pub fn Game.outcome(self) -> Outcome {
+  if @beats_left > 0 {
+    :playing
+  } else if @has_just_passed and @missing.is_empty() {
+    :won
+  } else {
+    :lost
+  }
+}
+
+// Makes a move, after which every ring turns and a beat of the tune is gone.
+pub fn Game.play(edit self, move: Move) -> Refusal? {
+  // A move that's refused costs nothing, and she can always wait while the tune plays.
+  claim if result is not none { self == old self }
+  claim if move is :wait { (result is none) == (old @beats_left > 0) }
+
+  // Any other takes one beat, and turns each ring as the gears say, with everything aboard.
+  claim if result is none {
+    @beats_left == old @beats_left - 1
+      and is_turned(old @carousel, @carousel, @gearbox.amounts)
+      and @lead_horse == (old @lead_horse).carried(@gearbox.amounts)
+  }
+
+  claim if move is not :pull { @gearbox == old @gearbox }
+  claim if result is none and move is not :step(_) {
+    @ostrich == (old @ostrich).carried(@gearbox.amounts)
+  }
+
+  // She gathers the plume that she lands on and no other, and never drops one.
+  claim if result is none {
+    every plume: Plume {
+      @missing.has(plume)
+        == ((old @missing).has(plume) and @carousel.tile_at(@ostrich) != :plume(plume))
+    }
+  }
+
+  claim if result is none {
+    (@outcome() == :won)
+      == (@beats_left == 0
+        and @missing.is_empty()
+        and has_overtaken(@ostrich, @lead_horse, @gearbox.amounts))
+  }
+
+  if @beats_left == 0 { return :tune_over }
+
+  var footing = @ostrich
+  match move {
+    :step(direction) => match @carousel.landing(@ostrich, direction) {
+      :lands(spot) => footing = spot
+      :blocked(obstacle) => return :blocked(obstacle)
+    }
+    :pull => {
+      :lever(lever) = @carousel.tile_at(@ostrich) else return :no_lever
+      if @gearbox.pull(lever) is some(clash) { return :jammed(clash) }
+    }
+    :wait => {}
+  }
+
+  if @carousel.tile_at(footing) is :plume(found) { @missing.retain(plume => plume != found) }
+
+  amounts = @gearbox.amounts
+  @has_just_passed = passes(footing, @lead_horse, amounts)
+  @carousel.turn(amounts)
+  @ostrich = footing.carried(amounts)
+  @lead_horse = @lead_horse.carried(amounts)
+  @beats_left -= 1
+  none
+}
+
+// This looks back from the end of a turn: she's beside the horse's ring and ahead of him, by no
+// more than she gained on him in that turn.
+spec fn has_overtaken(rider: Spot, horse: Spot, amounts: Amounts) -> Bool {
+  (rider.ring == horse.ring + 1 or rider.ring == horse.ring - 1)
+    and 1 <= (rider.place - horse.place).floor_mod(16) <= amounts[rider.ring] - amounts[horse.ring]
+}
+
+// Whether one turn carries a rider past a horse on the ring beside hers.
+fn passes(rider: Spot, horse: Spot, amounts: Amounts) -> Bool {
+  gain = amounts[rider.ring] - amounts[horse.ring]
+  (rider.ring - horse.ring).abs() == 1 and gain > rider.places_to(horse)
+}
+
+// Whether a rider who stays on this spot will pass the lead horse on the last beat, so long as no
+// lever is pulled.
+pub fn Game.is_winning_spot(self, spot: Spot) -> Bool {
+  if @beats_left == 0 { return false }
+  amounts = @gearbox.amounts
+  turns = @beats_left - 1
+  passes(
+    spot.shifted(turns * amounts[spot.ring]),
+    @lead_horse.shifted(turns * amounts[@lead_horse.ring]),
+    amounts,
+  )
+}
