@@ -1,0 +1,92 @@
+// The glyph and colors of everything on the carousel. Each glyph can be told apart with no color.
+import extra/tui { Color, Style }
+import ./carousel { Plume, Spot, Tile }
+import ./game { Game }
+import ./gears { ring_count }
+
+pub const night: Color = :rgb(16, 14, 24)
+pub const cream: Color = :rgb(245, 235, 215)
+pub const gold: Color = :rgb(255, 205, 70)
+const old_gold: Color = :rgb(150, 110, 10)
+const dust: Color = :rgb(160, 152, 165)
+
+pub const plain = Style { color: cream, background: night }
+pub const muted = Style { ..plain, color: dust }
+pub const golden = Style { ..plain, color: gold, bold: true }
+
+const ring_paint: [(u8, u8, u8); ring_count] = [
+  (104, 44, 92),
+  (38, 72, 124),
+  (30, 98, 74),
+  (122, 44, 48),
+  (70, 56, 128),
+  (24, 92, 108),
+  (110, 62, 40),
+]
+
+pub data Cell { glyph: Text, style: Style }
+
+pub table plume_color(plume: Plume) -> Color {
+  :crimson => :rgb(255, 120, 130)
+  :ivory   => :rgb(255, 250, 225)
+  :jade    => :rgb(110, 255, 170)
+  :azure   => :rgb(120, 210, 255)
+}
+
+pub fn lever_name(lever: Size) -> Text { "ABCDE"[lever..lever + 1] }
+
+pub const ostrich = Cell {
+  glyph: "@",
+  style: Style { color: :rgb(255, 245, 250), background: :rgb(215, 30, 120), bold: true },
+}
+
+// The boards are painted in two shades, which turn with their ring.
+pub fn floor_color(game: Game, spot: Spot) -> Color {
+  if game.carousel.tile_at(spot) is :gap { return night }
+  if game.is_winning_spot(spot) { return old_gold }
+
+  (red, green, blue) = ring_paint[spot.ring]
+  is_dark = (spot.place + game.carousel.offsets[spot.ring]) % 2 == 1
+  if is_dark { :rgb(darken(red), darken(green), darken(blue)) } else { :rgb(red, green, blue) }
+}
+
+fn darken(channel: u8) -> u8 { channel - channel / 5 }
+
+pub fn cell_at(game: Game, spot: Spot) -> Cell {
+  is_winning = game.is_winning_spot(spot)
+  if spot == game.ostrich {
+    return Cell { ..ostrich, style: Style { ..ostrich.style, underline: is_winning } }
+  }
+
+  tile = match game.carousel.tile_at(spot) {
+    :plume(plume) if not game.missing.has(plume) => Tile.floor
+    other => other
+  }
+
+  var cell = match tile {
+    :floor if is_winning => winning_floor
+    :gap if is_winning => Cell { glyph: "◇", style: golden }
+    else => tile_cell(tile)
+  }
+
+  cell.style.background = floor_color(game, spot)
+  cell.style.underline = is_winning and tile is not :floor | :gap
+  cell
+}
+
+pub const winning_floor = Cell { glyph: "◆", style: Style { ..golden, background: old_gold } }
+
+pub fn tile_cell(tile: Tile) -> Cell {
+  (glyph, color): (Text, Color) = match tile {
+    :floor => ("·", dust)
+    :gap => (" ", night)
+    :bench => ("Π", :rgb(235, 180, 130))
+    :pole => ("║", :rgb(225, 190, 110))
+    :horse => ("♘", cream)
+    :lead_horse => ("♞", gold)
+    :plume(plume) => ("§", plume_color(plume))
+    :lever(lever) => (lever_name(lever), cream)
+  }
+
+  Cell { glyph, style: Style { ..plain, color, bold: tile is :lead_horse | :plume(_) | :lever(_) } }
+}
