@@ -1,13 +1,18 @@
 // The ride that's being played, and what the player can do with it. This module knows nothing about
 // the screen.
-import ./game { Game, Move }
+import ./carousel { Plume }
+import ./game { Game, Move, Refusal }
 import ./rides { Ride, RideIndex, ride_count }
+
+// What came of the latest key.
+pub type Notice = nothing | refused(Refusal) | gathered(Plume) | pulled(Size)
 
 pub type App {
   pub readonly ride_index: RideIndex,
   pub readonly game: Game,
   // The position before each move so far, oldest first.
   history: List<Game> = [],
+  pub readonly notice: Notice = :nothing,
   pub readonly has_won: [Bool; ride_count] = [false; ride_count],
 }
 
@@ -21,10 +26,22 @@ pub fn App.board(edit self, index: RideIndex) {
 
 pub fn App.play(edit self, move: Move) {
   before = @game
-  if @game.play(move) is not none { return }
+  if @game.play(move) is some(refusal) {
+    @notice = :refused(refusal)
+    return
+  }
+
+  @notice = match @game.carousel.tile_at(@game.ostrich) {
+    :plume(plume) if before.missing.has(plume) => :gathered(plume)
+    :lever(lever) if move is :pull => :pulled(lever)
+    else => :nothing
+  }
 
   @history.push(before)
   if @game.outcome() is :won { @has_won[@ride_index] = true }
 }
 
-pub fn App.undo(edit self) { @game = @history.pop() else return }
+pub fn App.undo(edit self) {
+  @game = @history.pop() else return
+  @notice = :nothing
+}

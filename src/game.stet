@@ -1,6 +1,8 @@
 // One ride on the carousel: what each move does, and how the ride is won.
-import ./carousel { Carousel, Direction, Obstacle, Plan, Plume, Spot, find_mark, is_turned }
-import ./gears { Amounts, Clash, Gearbox, Lever, Paces }
+import ./carousel {
+  Carousel, Direction, Obstacle, Plan, Plume, Spot, find_mark, is_turned, place_count,
+}
+import ./gears { Amounts, Clash, Gearbox, Lever, Paces, ring_count }
 
 pub type Move = step(Direction) | wait | pull
 
@@ -135,4 +137,16 @@ pub fn Game.is_winning_spot(self, spot: Spot) -> Bool {
     @lead_horse.shifted(turns * amounts[@lead_horse.ring]),
     amounts,
   )
+}
+
+// Whether any winning spot can be stood on.
+pub fn Game.has_winning_footing(self) -> Bool {
+  for ring in 0..ring_count {
+    for place in 0..place_count {
+      spot = Spot { ring, place }
+      if @is_winning_spot(spot) and @carousel.tile_at(spot).is_footing() { return true }
+    }
+  }
+
+  false
 }

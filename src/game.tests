@@ -1,5 +1,4 @@
-import ./carousel { place_count }
-import ./gears { Gear, ring_count }
+import ./gears { Gear }
 
 // The lead horse is on the rim. She starts on the ring beside him, 5 places behind, and gains 2
 // places on each beat.

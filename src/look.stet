@@ -2,7 +2,7 @@
 import extra/tui { Color, Style }
 import ./carousel { Plume, Spot, Tile }
 import ./game { Game }
-import ./gears { ring_count }
+import ./gears { Ring, ring_count }
 
 pub const night: Color = :rgb(16, 14, 24)
 pub const cream: Color = :rgb(245, 235, 215)
@@ -13,6 +13,7 @@ const dust: Color = :rgb(160, 152, 165)
 pub const plain = Style { color: cream, background: night }
 pub const muted = Style { ..plain, color: dust }
 pub const golden = Style { ..plain, color: gold, bold: true }
+pub const alarmed = Style { ..plain, color: :rgb(255, 110, 100), bold: true }
 
 const ring_paint: [(u8, u8, u8); ring_count] = [
   (104, 44, 92),
@@ -40,17 +41,23 @@ pub const ostrich = Cell {
   style: Style { color: :rgb(255, 245, 250), background: :rgb(215, 30, 120), bold: true },
 }
 
-// The boards are painted in two shades, which turn with their ring.
+// The boards are painted in two shades, which turn with their ring. A gap keeps a trace of the
+// paint, so that the eye can follow a ring across it.
 pub fn floor_color(game: Game, spot: Spot) -> Color {
-  if game.carousel.tile_at(spot) is :gap { return night }
+  tile = game.carousel.tile_at(spot)
+  if spot == game.ostrich { return ostrich.style.background }
+  if tile is :lead_horse { return cream }
+  if tile is :gap { return paint(spot.ring, 28) }
   if game.is_winning_spot(spot) { return old_gold }
 
-  (red, green, blue) = ring_paint[spot.ring]
   is_dark = (spot.place + game.carousel.offsets[spot.ring]) % 2 == 1
-  if is_dark { :rgb(darken(red), darken(green), darken(blue)) } else { :rgb(red, green, blue) }
+  paint(spot.ring, if is_dark { 85 } else { 100 })
 }
 
-fn darken(channel: u8) -> u8 { channel - channel / 5 }
+fn paint(ring: Ring, percent: Int) -> Color {
+  (red, green, blue) = ring_paint[ring]
+  :rgb(u8(Int(red) * percent / 100), u8(Int(green) * percent / 100), u8(Int(blue) * percent / 100))
+}
 
 pub fn cell_at(game: Game, spot: Spot) -> Cell {
   is_winning = game.is_winning_spot(spot)
@@ -83,10 +90,11 @@ pub fn tile_cell(tile: Tile) -> Cell {
     :bench => ("Π", :rgb(235, 180, 130))
     :pole => ("║", :rgb(225, 190, 110))
     :horse => ("♘", cream)
-    :lead_horse => ("♞", gold)
+    :lead_horse => ("♞", night)
     :plume(plume) => ("§", plume_color(plume))
     :lever(lever) => (lever_name(lever), cream)
   }
 
-  Cell { glyph, style: Style { ..plain, color, bold: tile is :lead_horse | :plume(_) | :lever(_) } }
+  background = if tile is :lead_horse { cream } else { night }
+  Cell { glyph, style: Style { color, background, bold: tile is :horse | :plume(_) | :lever(_) } }
 }

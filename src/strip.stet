@@ -3,8 +3,9 @@
 import extra/tui { Frame }
 import ./carousel { Spot, place_count }
 import ./game { Game }
-import ./gears { Amount, ring_count }
+import ./gears { ring_count }
 import ./look
+import ./words { signed }
 
 const margin = 2
 const place_width = 2
@@ -27,8 +28,4 @@ pub fn draw(edit frame: Frame, game: Game) {
       frame.put(margin + column, row, "{cell.glyph} ", cell.style)
     }
   }
-}
-
-pub fn signed(amount: Amount) -> Text {
-  if amount > 0 { "+{amount}" } else { "{amount}" }
 }

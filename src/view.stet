@@ -3,16 +3,28 @@ import extra/term_ui as ui
 import extra/tui { Run, Style }
 import ./app { App }
 import ./carousel { Plume }
+import ./gears { Clash }
 import ./look
 import ./rides { ride_count }
 import ./strip
+import ./wheel
+import ./words
 
 const note_glyphs: [Text; 8] = ["▁", "▂", "▃", "▄", "▅", "▆", "▇", "█"]
 
 // This runs again after every key or timer, so change the state only inside a handler.
-pub fn show(edit app: App) {
+pub fn show(edit app: App, is_shaded: Bool) {
   ui.column(height: :fill, style: look.plain, () => {
-    side_panel(app)
+    ui.with_size((columns, rows) => ui.row(height: :fill, gap: 1, () => {
+      // A small terminal has only the unrolled map, which is enough to play by.
+      if columns > wheel.min_columns + strip.width and rows >= wheel.min_rows {
+        ui.canvas((edit frame) => wheel.draw(edit frame, app.game, is_shaded))
+      }
+
+      side_panel(app)
+    }))
+
+    message_lines(app)
     key_line([
       ("arrows", "step"),
       ("space", "wait"),
@@ -50,6 +62,10 @@ fn side_panel(app: App) {
     tune_line(app)
     plume_line(app)
     ui.canvas(height: :fixed(strip.height), (edit frame) => strip.draw(edit frame, app.game))
+    ui.label("")
+    for index in 0..app.game.gearbox.levers.size { lever_line(app, index) }
+    ui.label("")
+    legend()
   })
 }
 
@@ -85,6 +101,62 @@ fn plume_line(app: App) {
   }
 
   line(runs)
+}
+
+// After a refusal, the two gears that disagree show what each of them asks.
+fn lever_line(app: App, index: Size) {
+  lever = app.game.gearbox.levers[index]
+  state = if lever.is_engaged { "● on " } else { "○ off" }
+  text = "{look.lever_name(index)} {state} {words.gear_text(lever.gear)}"
+  if app.notice is :refused(:jammed(clash)) and asked_in(clash, index) is some(amount) {
+    ui.row(style: look.alarmed, () => {
+      ui.label(text)
+      ui.spacer()
+      ui.label("✗ {words.signed(amount)}")
+    })
+  } else {
+    ui.label(text, style: if lever.is_engaged { look.plain } else { look.muted })
+  }
+}
+
+fn asked_in(clash: Clash, lever: Size) -> gears.Amount? {
+  [clash.first, clash.second].first_where(demand => demand.lever == lever)?.amount
+}
+
+fn legend() {
+  legend_line([
+    (look.ostrich, "you"),
+    (look.tile_cell(:lead_horse), "lead horse"),
+    (look.tile_cell(:horse), "horse"),
+  ])
+  legend_line([
+    (look.tile_cell(:plume(:crimson)), "plume"),
+    (look.tile_cell(:bench), "bench"),
+    (look.tile_cell(:pole), "brass pole"),
+  ])
+  legend_line([(look.winning_floor, "gold: passes on the last beat")])
+}
+
+fn legend_line(entries: [(look.Cell, Str)]) {
+  var runs = List<Run>()
+  for (cell, meaning) in entries {
+    runs.push(Run { text: cell.glyph, style: cell.style })
+    runs.push(Run { text: " {meaning}  ", style: look.muted })
+  }
+
+  line(runs)
+}
+
+fn message_lines(app: App) {
+  style = if app.game.outcome() is :won {
+    look.golden
+  } else if app.notice is :refused(_) or app.game.outcome() is :lost {
+    look.alarmed
+  } else {
+    look.plain
+  }
+
+  ui.column(height: :fixed(2), () => ui.text(words.message(app), style: style))
 }
 
 fn key_line(keys: [(Str, Str)]) {

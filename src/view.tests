@@ -3,7 +3,7 @@
 fn screen_after(keys: Str, size: (Int, Int) = (80, 24)) -> Text {
   var app = App.new(), session = ui.Session.new(size)
   session.send_keys(keys)
-  frame = session.render((edit provider) => with ui.View = edit provider { show(edit app) })
+  frame = session.render((edit provider) => with ui.View = edit provider { show(edit app, false) })
   frame.text()
 }
 
@@ -26,3 +26,70 @@ test "u takes back a move, and r all of them" {
 }
 
 test "a number boards that ride" { expect screen_after("s7").contains("7. The Grand Gallop") }
+
+// The screen's words, however they were wrapped.
+fn words_after(keys: Str) -> Text {
+  screen_after(keys).replace("\n", " ").words().list().join(" ")
+}
+
+const winning_keys: [Text; ride_count] = [
+  "sss   ssa     ",
+  "a swa sa s s    ",
+  "ss s   w \rdd sss",
+  "ddssdddd\r    sdddd  ",
+  "ddddss\rdww \rssds    ",
+  "dd\rwdds\rdawdsw s \rs     ",
+  "sdassds  \r ww\r wdsd\rssw     ",
+]
+
+test "a lever that would jam names both gears, and what each asks, and costs no beat" {
+  screen = words_after("5aaaaaa s\r")
+  expect screen.contains(
+    "gear A would turn ring 7 by +1 (with ring 6), but gear B would turn it by -2 (against ring 2). It can't do both."
+  )
+  expect screen.contains("A ● on ring 7 with ring 6 ✗ +1")
+  expect screen.contains("B ○ off ring 7 against ring 2 ✗ -2")
+  expect screen.contains("12 left") and words_after("5aaaaaa s").contains("12 left")
+}
+
+test "a lever says what it will do, and then what it did" {
+  expect words_after("3ss s   w ").contains("Enter engages gear A, which turns ring 7 in reverse.")
+  expect words_after("3ss s   w \r").contains("Gear A bites, and ring 7 turns -2 on each beat.")
+}
+
+test "a move that's refused says why, and isn't a move to take back" {
+  expect words_after("w").contains("That way is the hub")
+  expect words_after("\r").contains("no lever here")
+  expect screen_after("s\ru") == screen_after("")
+}
+
+test "a plume is announced, and leaves the floor" {
+  expect words_after("ss").contains("She tucks in her crimson plume. 1 more to find.")
+
+  // The legend has one, and the other plume is on both maps.
+  expect screen_after("sss").contains("Plumes § ○") and screen_after("sss").count("§") == 4
+}
+
+test "a win earns a star, which stays, and offers a ride that isn't won yet" {
+  expect words_after(winning_keys[0]).contains("the ostrich overtakes! Press 2 for another ride.")
+  expect words_after("{winning_keys[0]} u3").contains("★☆☆☆☆☆☆")
+  expect words_after("7{winning_keys[6]}").contains("Press 1 for another ride.")
+}
+
+test "all seven rides are won from the keyboard" {
+  var keys = ""
+  for index, line in winning_keys { keys.add("{index + 1}{line}") }
+  expect words_after(keys).contains("★★★★★★★") and words_after(keys).contains("every ride won")
+}
+
+test "a loss says what was lacking" {
+  expect words_after(" ".repeat(14)).contains("still short of 2 plumes")
+  expect words_after("sss   s       ").contains("wasn't on a ring beside")
+  expect words_after("sss   ssa    d").contains("didn't carry her past")
+}
+
+test "the wheel is left out if the terminal is too small for it" {
+  expect screen_after("").contains("♪14")
+  small = screen_after("", each((79, 24), (80, 23)))
+  expect not small.contains("♪14") and small.contains("· @ ·")
+}

@@ -1,0 +1,96 @@
+// The carousel from above, as large as its frame allows. Place 0 begins at the bottom, and forward
+// is counterclockwise.
+import math { tau }
+import extra/tui { Color, Frame, Style }
+import ./carousel { Spot, place_count }
+import ./game { Game }
+import ./gears { ring_count }
+import ./look
+
+// Any smaller, and two places would share a cell.
+pub const min_columns = 43
+pub const min_rows = 21
+
+// Distances from the center are measured in the width of a ring.
+const hub_radius = 3.5
+const rim_radius = hub_radius + F64(ring_count)
+
+// A terminal's cell is about twice as tall as it's wide.
+const columns_per_row = 2.0
+
+data Layout { center_column: Int, center_row: Int, rows_per_ring: F64 }
+
+fn Layout.new(columns: Size, rows: Size) -> Layout {
+  diameter = min(F64(rows), F64(columns) / columns_per_row)
+  Layout {
+    center_column: columns / 2,
+    center_row: (rows - 1) / 2,
+    rows_per_ring: diameter / 2.0 / rim_radius,
+  }
+}
+
+// The column and row of a spot's middle.
+fn Layout.cell_of(self, spot: Spot) -> (Int, Int) {
+  radius = (hub_radius + F64(spot.ring) + 0.5) * @rows_per_ring
+  angle = (F64(spot.place) + 0.5) / F64(place_count) * tau
+  (
+    @center_column + nearest(radius * angle.sin() * columns_per_row),
+    @center_row + nearest(radius * angle.cos()),
+  )
+}
+
+// Without shading, only the glyphs are drawn.
+pub fn draw(edit frame: Frame, game: Game, is_shaded: Bool) {
+  layout = Layout.new(frame.columns, frame.rows)
+  if is_shaded { shade(edit frame, layout, game) }
+
+  for ring in 0..ring_count {
+    for place in 0..place_count {
+      spot = Spot { ring, place }
+      cell = look.cell_at(game, spot)
+      (column, row) = layout.cell_of(spot)
+      if cell.glyph != " " { frame.put(column, row, cell.glyph, cell.style) }
+    }
+  }
+
+  frame.put(
+    layout.center_column - 2,
+    layout.center_row,
+    " ♪{game.beats_left.zero_pad(2)} ",
+    look.golden,
+  )
+}
+
+// Each cell holds two pixels, one above the other.
+fn shade(edit frame: Frame, layout: Layout, game: Game) {
+  for row in 0..frame.rows {
+    for column in 0..frame.columns {
+      right = F64(column - layout.center_column) / columns_per_row
+      down = F64(row - layout.center_row)
+      upper = color_at(game, right / layout.rows_per_ring, (down - 0.25) / layout.rows_per_ring)
+      lower = color_at(game, right / layout.rows_per_ring, (down + 0.25) / layout.rows_per_ring)
+      glyph = if upper == lower { " " } else { "▀" }
+      frame.put(column, row, glyph, Style { color: upper, background: lower })
+    }
+  }
+}
+
+fn color_at(game: Game, right: F64, down: F64) -> Color {
+  radius = (right * right + down * down).sqrt()
+  places = right.atan2(down) / tau * F64(place_count) - 0.5
+  if radius < hub_radius { return hub_color(radius, places) }
+
+  ring = gears.Ring.of(nearest(radius - hub_radius - 0.5)) else return look.night
+  look.floor_color(game, Spot { ring, place: nearest(places).floor_mod(place_count) })
+}
+
+// The hub wears a striped canopy.
+fn hub_color(radius: F64, places: F64) -> Color {
+  if radius < 1.3 or radius > hub_radius - 0.6 { return look.night }
+  if nearest(places / 2.0) % 2 == 0 { :rgb(170, 40, 55) } else { :rgb(205, 190, 165) }
+}
+
+// Halves go up.
+fn nearest(number: F64) -> Int {
+  (number + 0.5).floor().to_int() else panic("it's off the screen")
+}

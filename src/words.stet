@@ -1,0 +1,117 @@
+// What the game says to the player.
+import ./app { App }
+import ./carousel { Obstacle }
+import ./game { Game, Refusal }
+import ./gears { Amount, Clash, Demand, Gear }
+import ./look { lever_name }
+
+pub fn message(app: App) -> Text {
+  match app.notice {
+    :refused(refusal) => refusal_text(app, refusal)
+    _ if app.game.outcome() is not :playing => ending(app)
+    :gathered(plume) => "She tucks in her {plume.name} plume. {goal(app.game)}"
+    :pulled(lever) => pulled_text(app.game, lever)
+    :nothing => situation(app)
+  }
+}
+
+pub fn signed(amount: Amount) -> Text {
+  if amount > 0 { "+{amount}" } else { "{amount}" }
+}
+
+pub fn gear_text(gear: Gear) -> Text { "ring {gear.ring + 1} {drive_text(gear)}" }
+
+fn drive_text(gear: Gear) -> Text {
+  match gear.drive {
+    :reversed => "in reverse"
+    :along(driver) => "with ring {driver + 1}"
+    :against(driver) => "against ring {driver + 1}"
+  }
+}
+
+fn situation(app: App) -> Text {
+  position = app.game
+  if position.carousel.tile_at(position.ostrich) is :lever(index) {
+    lever = position.gearbox.levers[index]
+    verb = if lever.is_engaged { "releases" } else { "engages" }
+    return "Enter {verb} gear {lever_name(index)}, which turns {gear_text(lever.gear)}. That takes a beat."
+  }
+
+  if position.missing.is_empty() { goal(position) } else { app.ride().advice }
+}
+
+fn goal(position: Game) -> Text {
+  if not position.missing.is_empty() {
+    "{position.missing.size} more to find."
+  } else if position.is_winning_spot(position.ostrich) {
+    "Hold on! From here she'll pass the lead horse on the very last beat."
+  } else if position.has_winning_footing() {
+    "She has every plume. Now be on a gold place as the tune ends."
+  } else {
+    "She has every plume, but as the gears stand there's no gold place to ride."
+  }
+}
+
+fn pulled_text(position: Game, index: Size) -> Text {
+  lever = position.gearbox.levers[index]
+  verb = if lever.is_engaged { "bites" } else { "lets go" }
+  amount = position.gearbox.amounts[lever.gear.ring]
+  "Clunk! Gear {lever_name(index)} {verb}, and ring {lever.gear.ring + 1} turns {signed(amount)} on each beat."
+}
+
+fn refusal_text(app: App, refusal: Refusal) -> Text {
+  match refusal {
+    :blocked(obstacle) => obstacle_text(obstacle)
+    :jammed(clash) => clash_text(app.game, clash)
+    :no_lever => "There's no lever here to pull."
+    :tune_over => ending(app)
+  }
+}
+
+table obstacle_text(obstacle: Obstacle) -> Str {
+  :hub   => "That way is the hub, and all its teeth."
+  :rim   => "That way is off the carousel altogether."
+  :gap   => "She'd land in a gap. Go another way, or press Space to let the rings turn."
+  :horse => "A horse is in the way, and he's bolted down."
+}
+
+fn clash_text(position: Game, clash: Clash) -> Text {
+  first = demand_text(position, clash.first, "ring {clash.ring + 1}")
+  second = demand_text(position, clash.second, "it")
+  "The lever won't move: {first}, but {second}. It can't do both."
+}
+
+fn demand_text(position: Game, demand: Demand, ring: Str) -> Text {
+  gear = position.gearbox.levers[demand.lever].gear
+  "gear {lever_name(demand.lever)} would turn {ring} by {signed(demand.amount)} ({drive_text(gear)})"
+}
+
+fn ending(app: App) -> Text {
+  if app.game.outcome() is :lost {
+    return "{loss_text(app.game)} Press u to take back a move, or r to ride again."
+  }
+
+  next = if app.has_won.all(is_won => is_won) {
+    "That's every ride won. From now on, the horses follow her."
+  } else {
+    "Press {next_ride(app) + 1} for another ride."
+  }
+
+  "On the very last note, in all her plumes, the ostrich overtakes! {next}"
+}
+
+// The first ride after this one that hasn't been won, going round to the start if need be.
+fn next_ride(app: App) -> Int {
+  later = app.has_won[app.ride_index..].find(false).map(steps => app.ride_index + steps)
+  later else app.has_won.find(false) else panic("every ride is won")
+}
+
+fn loss_text(position: Game) -> Text {
+  if not position.missing.is_empty() {
+    "The tune is over, and she's still short of {position.missing.size.with_noun("plume", "plumes")}."
+  } else if (position.ostrich.ring - position.lead_horse.ring).abs() != 1 {
+    "The tune is over, and she wasn't on a ring beside the lead horse's."
+  } else {
+    "The tune is over, and its last beat didn't carry her past the lead horse."
+  }
+}
