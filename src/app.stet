@@ -3,6 +3,9 @@
 import ./carousel { Plume }
 import ./game { Game, Move, Refusal }
 import ./rides { Ride, RideIndex, ride_count }
+import ./scene { Scene }
+
+const frames_per_turn = 12
 
 // What came of the latest key.
 pub type Notice = nothing | refused(Refusal) | gathered(Plume) | pulled(Size)
@@ -13,6 +16,8 @@ pub type App {
   // The position before each move so far, oldest first.
   history: List<Game> = [],
   pub readonly notice: Notice = :nothing,
+  // The frames until the latest turn has been shown.
+  frames_left: Size = 0,
   pub readonly has_won: [Bool; ride_count] = [false; ride_count],
 }
 
@@ -38,10 +43,24 @@ pub fn App.play(edit self, move: Move) {
   }
 
   @history.push(before)
+  @frames_left = frames_per_turn
   if @game.outcome() is :won { @has_won[@ride_index] = true }
 }
 
 pub fn App.undo(edit self) {
   @game = @history.pop() else return
   @notice = :nothing
+  @frames_left = 0
+}
+
+pub fn App.is_turning(self) -> Bool { @frames_left > 0 }
+
+pub fn App.next_frame(edit self) {
+  if @is_turning() { @frames_left -= 1 }
+}
+
+// The rings gather speed and then slow down.
+pub fn App.scene(self) -> Scene {
+  share = F64(@frames_left) / F64(frames_per_turn)
+  Scene { game: @game, remaining: share * share * (3.0 - 2.0 * share) }
 }

@@ -2,9 +2,9 @@
 // the middle. The arrow keys move her as this picture suggests.
 import extra/tui { Frame }
 import ./carousel { Spot, place_count }
-import ./game { Game }
 import ./gears { ring_count }
 import ./look
+import ./scene { Scene, nearest }
 import ./words { signed }
 
 const margin = 2
@@ -14,7 +14,8 @@ const track_width = place_count * place_width
 pub const width = track_width + 2 * margin
 pub const height = ring_count + 1
 
-pub fn draw(edit frame: Frame, game: Game) {
+pub fn draw(edit frame: Frame, scene: Scene) {
+  game = scene.game
   frame.put(0, 0, "ring    ‹ back    forward ›    turns", look.muted)
   for ring in 0..ring_count {
     row = ring + 1
@@ -22,10 +23,12 @@ pub fn draw(edit frame: Frame, game: Game) {
     frame.put(0, row, "{ring + 1}", style)
     frame.put(margin + track_width, row, signed(game.gearbox.amounts[ring]), style)
 
+    lag = nearest((scene.lag(ring) - scene.lag(game.ostrich.ring)) * F64(place_width))
     for place in 0..place_count {
       cell = look.cell_at(game, Spot { ring, place })
-      column = ((place - game.ostrich.place) * place_width + track_width / 2).floor_mod(track_width)
-      frame.put(margin + column, row, "{cell.glyph} ", cell.style)
+      column = track_width / 2 + (place - game.ostrich.place) * place_width - lag
+      frame.put(margin + column.floor_mod(track_width), row, cell.glyph, cell.style)
+      frame.put(margin + (column + 1).floor_mod(track_width), row, " ", cell.style)
     }
   }
 }

@@ -10,6 +10,8 @@ import ./strip
 import ./wheel
 import ./words
 
+const frame_time = 30ms
+
 const note_glyphs: [Text; 8] = ["▁", "▂", "▃", "▄", "▅", "▆", "▇", "█"]
 
 // This runs again after every key or timer, so change the state only inside a handler.
@@ -18,7 +20,7 @@ pub fn show(edit app: App, is_shaded: Bool) {
     ui.with_size((columns, rows) => ui.row(height: :fill, gap: 1, () => {
       // A small terminal has only the unrolled map, which is enough to play by.
       if columns > wheel.min_columns + strip.width and rows >= wheel.min_rows {
-        ui.canvas((edit frame) => wheel.draw(edit frame, app.game, is_shaded))
+        ui.canvas((edit frame) => wheel.draw(edit frame, app.scene(), is_shaded))
       }
 
       side_panel(app)
@@ -35,7 +37,9 @@ pub fn show(edit app: App, is_shaded: Bool) {
     ])
   })
 
+  // Keys never wait for the rings to settle.
   handle_keys(edit app)
+  if app.is_turning() and ui.every("turn", frame_time) { app.next_frame() }
 }
 
 fn handle_keys(edit app: App) {
@@ -61,7 +65,7 @@ fn side_panel(app: App) {
     title_line(app)
     tune_line(app)
     plume_line(app)
-    ui.canvas(height: :fixed(strip.height), (edit frame) => strip.draw(edit frame, app.game))
+    ui.canvas(height: :fixed(strip.height), (edit frame) => strip.draw(edit frame, app.scene()))
     ui.label("")
     for index in 0..app.game.gearbox.levers.size { lever_line(app, index) }
     ui.label("")

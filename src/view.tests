@@ -1,10 +1,17 @@
 // A Session runs the view with no terminal.
 
+fn render(edit session: ui.Session, edit app: App) -> Text {
+  session.render((edit provider) => with ui.View = edit provider { show(edit app, false) }).text()
+}
+
+// The screen once these keys are typed and the rings have settled.
 fn screen_after(keys: Str, size: (Int, Int) = (80, 24)) -> Text {
   var app = App.new(), session = ui.Session.new(size)
   session.send_keys(keys)
-  frame = session.render((edit provider) => with ui.View = edit provider { show(edit app, false) })
-  frame.text()
+  loop {
+    screen = render(edit session, edit app)
+    session.advance(session.next_timeout() else return screen)
+  }
 }
 
 test "the first ride is unrolled around the ostrich" {
@@ -92,4 +99,20 @@ test "the wheel is left out if the terminal is too small for it" {
   expect screen_after("").contains("♪14")
   small = screen_after("", each((79, 24), (80, 23)))
   expect not small.contains("♪14") and small.contains("· @ ·")
+}
+
+test "the rings glide from where they were, and settle within half a second" {
+  var app = App.new(), session = ui.Session.new((80, 24))
+  old_ring = "2 · · · ·     · · · · · ·     · · +2"
+  new_ring = "2 · · · · ·     · · · · · ·     · +2"
+  expect render(edit session, edit app).contains(old_ring)
+
+  session.send_keys(" ")
+  expect render(edit session, edit app).contains(old_ring)
+  for _ in 0..16 {
+    session.advance(30ms)
+    _ = render(edit session, edit app)
+  }
+
+  expect render(edit session, edit app).contains(new_ring) and session.next_timeout() is none
 }

@@ -3,9 +3,9 @@
 import math { tau }
 import extra/tui { Color, Frame, Style }
 import ./carousel { Spot, place_count }
-import ./game { Game }
 import ./gears { ring_count }
 import ./look
+import ./scene { Scene, nearest }
 
 // Any smaller, and two places would share a cell.
 pub const min_columns = 43
@@ -29,10 +29,10 @@ fn Layout.new(columns: Size, rows: Size) -> Layout {
   }
 }
 
-// The column and row of a spot's middle.
-fn Layout.cell_of(self, spot: Spot) -> (Int, Int) {
+// The column and row of a spot's middle, when its ring lags by that many places.
+fn Layout.cell_of(self, spot: Spot, lag: F64 = 0.0) -> (Int, Int) {
   radius = (hub_radius + F64(spot.ring) + 0.5) * @rows_per_ring
-  angle = (F64(spot.place) + 0.5) / F64(place_count) * tau
+  angle = (F64(spot.place) + 0.5 - lag) / F64(place_count) * tau
   (
     @center_column + nearest(radius * angle.sin() * columns_per_row),
     @center_row + nearest(radius * angle.cos()),
@@ -40,15 +40,15 @@ fn Layout.cell_of(self, spot: Spot) -> (Int, Int) {
 }
 
 // Without shading, only the glyphs are drawn.
-pub fn draw(edit frame: Frame, game: Game, is_shaded: Bool) {
+pub fn draw(edit frame: Frame, scene: Scene, is_shaded: Bool) {
   layout = Layout.new(frame.columns, frame.rows)
-  if is_shaded { shade(edit frame, layout, game) }
+  if is_shaded { shade(edit frame, layout, scene) }
 
   for ring in 0..ring_count {
     for place in 0..place_count {
       spot = Spot { ring, place }
-      cell = look.cell_at(game, spot)
-      (column, row) = layout.cell_of(spot)
+      cell = look.cell_at(scene.game, spot)
+      (column, row) = layout.cell_of(spot, scene.lag(ring))
       if cell.glyph != " " { frame.put(column, row, cell.glyph, cell.style) }
     }
   }
@@ -56,41 +56,37 @@ pub fn draw(edit frame: Frame, game: Game, is_shaded: Bool) {
   frame.put(
     layout.center_column - 2,
     layout.center_row,
-    " ♪{game.beats_left.zero_pad(2)} ",
+    " ♪{scene.game.beats_left.zero_pad(2)} ",
     look.golden,
   )
 }
 
 // Each cell holds two pixels, one above the other.
-fn shade(edit frame: Frame, layout: Layout, game: Game) {
+fn shade(edit frame: Frame, layout: Layout, scene: Scene) {
   for row in 0..frame.rows {
     for column in 0..frame.columns {
       right = F64(column - layout.center_column) / columns_per_row
       down = F64(row - layout.center_row)
-      upper = color_at(game, right / layout.rows_per_ring, (down - 0.25) / layout.rows_per_ring)
-      lower = color_at(game, right / layout.rows_per_ring, (down + 0.25) / layout.rows_per_ring)
+      upper = color_at(scene, right / layout.rows_per_ring, (down - 0.25) / layout.rows_per_ring)
+      lower = color_at(scene, right / layout.rows_per_ring, (down + 0.25) / layout.rows_per_ring)
       glyph = if upper == lower { " " } else { "▀" }
       frame.put(column, row, glyph, Style { color: upper, background: lower })
     }
   }
 }
 
-fn color_at(game: Game, right: F64, down: F64) -> Color {
+fn color_at(scene: Scene, right: F64, down: F64) -> Color {
   radius = (right * right + down * down).sqrt()
   places = right.atan2(down) / tau * F64(place_count) - 0.5
   if radius < hub_radius { return hub_color(radius, places) }
 
   ring = gears.Ring.of(nearest(radius - hub_radius - 0.5)) else return look.night
-  look.floor_color(game, Spot { ring, place: nearest(places).floor_mod(place_count) })
+  place = nearest(places + scene.lag(ring)).floor_mod(place_count)
+  look.floor_color(scene.game, Spot { ring, place })
 }
 
 // The hub wears a striped canopy.
 fn hub_color(radius: F64, places: F64) -> Color {
   if radius < 1.3 or radius > hub_radius - 0.6 { return look.night }
   if nearest(places / 2.0) % 2 == 0 { :rgb(170, 40, 55) } else { :rgb(205, 190, 165) }
-}
-
-// Halves go up.
-fn nearest(number: F64) -> Int {
-  (number + 0.5).floor().to_int() else panic("it's off the screen")
 }
