@@ -2,13 +2,14 @@
 // the screen.
 import ./carousel { Plume }
 import ./game { Game, Move, Refusal }
+import ./hint { Hint }
 import ./rides { Ride, RideIndex, ride_count }
 import ./scene { Scene }
 
 const frames_per_turn = 12
 
 // What came of the latest key.
-pub type Notice = nothing | refused(Refusal) | gathered(Plume) | pulled(Size)
+pub type Notice = nothing | refused(Refusal) | gathered(Plume) | pulled(Size) | hinted(Hint)
 
 pub type App {
   pub readonly ride_index: RideIndex,
@@ -51,6 +52,11 @@ pub fn App.undo(edit self) {
   @game = @history.pop() else return
   @notice = :nothing
   @frames_left = 0
+}
+
+pub fn App.ask_for_hint(edit self) {
+  if @game.outcome() is :won { return }
+  @notice = :hinted(hint.find(@history, @game) else panic("every ride can be won from its start"))
 }
 
 pub fn App.is_turning(self) -> Bool { @frames_left > 0 }

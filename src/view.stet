@@ -32,6 +32,7 @@ pub fn show(edit app: App, is_shaded: Bool) {
       ("space", "wait"),
       ("enter", "pull"),
       ("u", "undo"),
+      ("h", "hint"),
       ("1-7", "ride"),
       ("q", "quit"),
     ])
@@ -50,6 +51,7 @@ fn handle_keys(edit app: App) {
   if is_typed(' ') { app.play(:wait) }
   if ui.is_pressed(:enter) { app.play(:pull) }
   if is_typed('u') or ui.is_pressed(:backspace) { app.undo() }
+  if is_typed('h') { app.ask_for_hint() }
   if is_typed('r') { app.board(app.ride_index) }
   for index in 0..ride_count {
     if is_typed(Char('1' + u8(index))) { app.board(index) }

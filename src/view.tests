@@ -116,3 +116,27 @@ test "the rings glide from where they were, and settle within half a second" {
 
   expect render(edit session, edit app).contains(new_ring) and session.next_timeout() is none
 }
+
+test "a player who only presses the keys that the hints name wins" {
+  named_keys: List<(Text, Text)> = [
+    ("(↑)", "\x1b[A"),
+    ("(↓)", "\x1b[B"),
+    ("(→)", "\x1b[C"),
+    ("(←)", "\x1b[D"),
+    ("(Space)", " "),
+    ("(Enter)", "\r"),
+  ]
+  var keys = "5"
+  for _ in 0..20 {
+    screen = words_after("{keys}h")
+    (_, key) = named_keys.first_where(((name, _)) => screen.contains(name)) else panic("{screen}")
+    keys.add(key)
+  }
+
+  expect words_after("{keys}h").contains("the ostrich overtakes!")
+}
+
+test "a hint says how far to go back when the ride is lost" {
+  expect words_after("sss   ssa    dh").contains("Press u to take back 1 move.")
+  expect words_after("sss   ssa    duh").contains("you can still win")
+}

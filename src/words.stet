@@ -1,13 +1,15 @@
 // What the game says to the player.
 import ./app { App }
 import ./carousel { Obstacle }
-import ./game { Game, Refusal }
+import ./game { Game, Move, Refusal }
 import ./gears { Amount, Clash, Demand, Gear }
+import ./hint { Hint }
 import ./look { lever_name }
 
 pub fn message(app: App) -> Text {
   match app.notice {
     :refused(refusal) => refusal_text(app, refusal)
+    :hinted(advice) => "The organ whispers: {hint_text(advice)}"
     _ if app.game.outcome() is not :playing => ending(app)
     :gathered(plume) => "She tucks in her {plume.name} plume. {goal(app.game)}"
     :pulled(lever) => pulled_text(app.game, lever)
@@ -57,6 +59,23 @@ fn pulled_text(position: Game, index: Size) -> Text {
   verb = if lever.is_engaged { "bites" } else { "lets go" }
   amount = position.gearbox.amounts[lever.gear.ring]
   "Clunk! Gear {lever_name(index)} {verb}, and ring {lever.gear.ring + 1} turns {signed(amount)} on each beat."
+}
+
+fn hint_text(advice: Hint) -> Text {
+  match advice {
+    :play(move) => "you can still win. {move_text(move)}."
+    :undo(count) =>
+      "there's no winning from here. Press u to take back {count.with_noun("move", "moves")}."
+  }
+}
+
+table move_text(move: Move) -> Str {
+  :step(:inward)   => "Step inward (↑)"
+  :step(:outward)  => "Step outward (↓)"
+  :step(:forward)  => "Step forward (→)"
+  :step(:backward) => "Step back (←)"
+  :wait            => "Wait a beat (Space)"
+  :pull            => "Pull the lever (Enter)"
 }
 
 fn refusal_text(app: App, refusal: Refusal) -> Text {
