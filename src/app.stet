@@ -19,10 +19,13 @@ pub type App {
   pub readonly notice: Notice = :nothing,
   // The frames until the latest turn has been shown.
   frames_left: Size = 0,
+  pub is_poster_up: Bool = false,
   pub readonly has_won: [Bool; ride_count] = [false; ride_count],
 }
 
-pub fn App.new() -> App { App { ride_index: 0, game: rides.all[0].start() } }
+pub fn App.new() -> App {
+  App { ride_index: 0, game: rides.all[0].start(), is_poster_up: true }
+}
 
 pub fn App.ride(self) -> read Ride { rides.all[@ride_index] }
 

@@ -5,6 +5,7 @@ import ./app { App }
 import ./carousel { Plume }
 import ./gears { Clash }
 import ./look
+import ./poster
 import ./rides { ride_count }
 import ./strip
 import ./wheel
@@ -16,6 +17,22 @@ const note_glyphs: [Text; 8] = ["▁", "▂", "▃", "▄", "▅", "▆", "▇",
 
 // This runs again after every key or timer, so change the state only inside a handler.
 pub fn show(edit app: App, is_shaded: Bool) {
+  if app.is_poster_up { show_poster(edit app) } else { show_ride(edit app, is_shaded) }
+
+  for index in 0..ride_count {
+    if is_typed(Char('1' + u8(index))) { app.board(index) }
+  }
+
+  if is_typed('?') { app.is_poster_up = not app.is_poster_up }
+  if is_typed('q') { ui.quit() }
+}
+
+fn show_poster(edit app: App) {
+  ui.column(height: :fill, style: look.plain, poster.show)
+  if is_typed(' ') or ui.is_pressed(:enter) or ui.is_pressed(:escape) { app.is_poster_up = false }
+}
+
+fn show_ride(edit app: App, is_shaded: Bool) {
   ui.column(height: :fill, style: look.plain, () => {
     ui.with_size((columns, rows) => ui.row(height: :fill, gap: 1, () => {
       // A small terminal has only the unrolled map, which is enough to play by.
@@ -34,6 +51,7 @@ pub fn show(edit app: App, is_shaded: Bool) {
       ("u", "undo"),
       ("h", "hint"),
       ("1-7", "ride"),
+      ("?", "help"),
       ("q", "quit"),
     ])
   })
@@ -53,11 +71,6 @@ fn handle_keys(edit app: App) {
   if is_typed('u') or ui.is_pressed(:backspace) { app.undo() }
   if is_typed('h') { app.ask_for_hint() }
   if is_typed('r') { app.board(app.ride_index) }
-  for index in 0..ride_count {
-    if is_typed(Char('1' + u8(index))) { app.board(index) }
-  }
-
-  if is_typed('q') { ui.quit() }
 }
 
 fn is_typed(char: Char) -> Bool { ui.is_pressed(:char(char)) }

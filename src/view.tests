@@ -4,10 +4,10 @@ fn render(edit session: ui.Session, edit app: App) -> Text {
   session.render((edit provider) => with ui.View = edit provider { show(edit app, false) }).text()
 }
 
-// The screen once these keys are typed and the rings have settled.
+// The screen once the poster is dismissed, these keys are typed and the rings have settled.
 fn screen_after(keys: Str, size: (Int, Int) = (80, 24)) -> Text {
   var app = App.new(), session = ui.Session.new(size)
-  session.send_keys(keys)
+  session.send_keys(" {keys}")
   loop {
     screen = render(edit session, edit app)
     session.advance(session.next_timeout() else return screen)
@@ -105,6 +105,7 @@ test "the rings glide from where they were, and settle within half a second" {
   var app = App.new(), session = ui.Session.new((80, 24))
   old_ring = "2 · · · ·     · · · · · ·     · · +2"
   new_ring = "2 · · · · ·     · · · · · ·     · +2"
+  session.send_keys(" ")
   expect render(edit session, edit app).contains(old_ring)
 
   session.send_keys(" ")
@@ -139,4 +140,25 @@ test "a player who only presses the keys that the hints name wins" {
 test "a hint says how far to go back when the ride is lost" {
   expect words_after("sss   ssa    dh").contains("Press u to take back 1 move.")
   expect words_after("sss   ssa    duh").contains("you can still win")
+}
+
+test "? brings the poster back, and no move is made behind it" {
+  poster_screen = screen_after("s?")
+  expect poster_screen.contains("THE OSTRICH OVERTAKES") and poster_screen.contains("Press space")
+  expect screen_after("s?dsu{each(" ", "\r", "?")}") == screen_after("s")
+}
+
+// A hint is left to the other tests, since on the last ride it takes too long to ask for many.
+test "any keys can be drawn at any size" (choices: List<u8>, columns: u8, rows: u8) {
+  keys = "wasdsd  \rur?1234567"
+  var app = App.new(), session = ui.Session.new((columns / 2, rows / 6))
+  for choice in choices.first_items(30) {
+    at = choice % keys.size
+    session.send_keys(keys[at..at + 1])
+    session.advance(30ms)
+    frame = session.render((edit provider) => with ui.View = edit provider { show(edit app, true) })
+    if columns / 2 >= 40 and rows / 6 >= 14 and not app.is_poster_up {
+      expect frame.text().contains("@")
+    }
+  }
 }

@@ -1,6 +1,6 @@
 // Types into the built program, PROGRAM, on a terminal of its own, and checks what it draws.
 //
-// Keep this to starting, a key or two and quitting. Test whole screens with a ui.Session.
+// Whole screens are tested in src/view.tests.
 import exec
 import net
 import settings
@@ -29,9 +29,13 @@ fn main() {
   :started(child) = exec.start(program, options) else panic("it didn't start")
   terminal = Exec.stream(child, :input) else panic("it has no terminal")
   var screen = tui.Pane.new(80, 24, 0)
-  wait_for(terminal, edit screen, "14 left")
-  terminal.add(" ".bytes)
-  wait_for(terminal, edit screen, "13 left")
+  wait_for(terminal, edit screen, "THE OSTRICH OVERTAKES")
+  terminal.add(" sss   ssa     ".bytes)
+  wait_for(terminal, edit screen, "the ostrich overtakes!")
+
+  // The first hint of the last ride is the longest search that the game makes.
+  terminal.add("7h".bytes)
+  wait_for(terminal, edit screen, "you can still win")
   terminal.add("q".bytes)
 
   // Read to the end, since it can't end while the terminal's buffer is full.

@@ -1,0 +1,69 @@
+// The poster that opens the game and explains it.
+import extra/term_ui as ui
+import extra/tui { Frame, Style }
+import ./carousel { Plume }
+import ./look
+
+const portrait = """
+                  .-.
+                 ( o >
+                  | /
+                  | |
+                  | |
+       _.---._    | |
+     .'       `._/ /
+    (   \\\\\\       /
+     `.  `--'    .'
+       `-.___..-'
+         /  \\
+        /    \\
+       <      |
+        \\     |
+         \\_   |__
+  """
+
+const portrait_width = 24
+
+const rules = """
+  A wooden ostrich has come loose on a carousel of seven rings. Gather her plumes, and pass the lead horse on the tune's last beat, from a ring beside his. The gold places show where that will happen.
+
+  After each move, every ring turns by its own amount. She swings past poles, and leaps gaps from a bench. Levers reverse or link the rings.
+  """
+
+const keys: List<(Text, Text)> = [
+  ("↑ ↓  w s", "step inward or outward"),
+  ("← →  a d", "step back or forward along the ring"),
+  ("space", "wait a beat"),
+  ("enter", "pull the lever that she's standing on"),
+  ("u  r  h", "undo, restart, hint"),
+  ("1-7  ?  q", "choose a ride, see this again, quit"),
+]
+
+pub fn show() {
+  ui.with_size((columns, _) => ui.row(height: :fill, gap: 2, padding: (1, 1), () => {
+    if columns >= 3 * portrait_width {
+      ui.canvas(width: :fixed(portrait_width), (edit frame) => draw_portrait(edit frame))
+    }
+
+    ui.column(width: :at_most(64), gap: 1, () => {
+      ui.label("THE OSTRICH OVERTAKES", style: look.golden)
+      ui.text(rules)
+      ui.column(() => for (key, action) in keys { key_row(key, action) })
+      ui.label("Press space to ride.", style: look.golden)
+    })
+  }))
+}
+
+fn key_row(key: Str, action: Str) {
+  ui.row(() => {
+    ui.label(key, style: Style { bold: true }, width: :fixed(11))
+    ui.label(action, style: look.muted)
+  })
+}
+
+fn draw_portrait(edit frame: Frame) {
+  for row, line in portrait.lines() { frame.put(1, row + 2, line, look.plain) }
+  for index, plume in Plume.all {
+    frame.put(index, 9 - index, "§§§", look.tile_cell(:plume(plume)).style)
+  }
+}
