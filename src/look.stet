@@ -7,7 +7,7 @@ import ./gears { Ring, ring_count }
 pub const night: Color = :rgb(16, 14, 24)
 pub const cream: Color = :rgb(245, 235, 215)
 pub const gold: Color = :rgb(255, 205, 70)
-const old_gold: Color = :rgb(150, 110, 10)
+const old_gold: Color = :rgb(200, 135, 0)
 const dust: Color = :rgb(160, 152, 165)
 
 pub const plain = Style { color: cream, background: night }
@@ -15,14 +15,15 @@ pub const muted = Style { ..plain, color: dust }
 pub const golden = Style { ..plain, color: gold, bold: true }
 pub const alarmed = Style { ..plain, color: :rgb(255, 110, 100), bold: true }
 
+// Each is near one of the 256 standard colors, or a terminal with only those would draw it gray.
 const ring_paint: [(u8, u8, u8); ring_count] = [
-  (104, 44, 92),
-  (38, 72, 124),
-  (30, 98, 74),
-  (122, 44, 48),
-  (70, 56, 128),
-  (24, 92, 108),
-  (110, 62, 40),
+  (105, 22, 105),
+  (16, 96, 150),
+  (16, 105, 30),
+  (140, 26, 28),
+  (92, 28, 152),
+  (10, 105, 108),
+  (100, 100, 20),
 ]
 
 pub data Cell { glyph: Text, style: Style }
@@ -47,11 +48,11 @@ pub fn floor_color(game: Game, spot: Spot) -> Color {
   tile = game.carousel.tile_at(spot)
   if spot == game.ostrich { return ostrich.style.background }
   if tile is :lead_horse { return cream }
-  if tile is :gap { return paint(spot.ring, 28) }
+  if tile is :gap { return paint(spot.ring, 24) }
   if game.is_winning_spot(spot) { return old_gold }
 
   is_dark = (spot.place + game.carousel.offsets[spot.ring]) % 2 == 1
-  paint(spot.ring, if is_dark { 85 } else { 100 })
+  paint(spot.ring, if is_dark { 88 } else { 100 })
 }
 
 fn paint(ring: Ring, percent: Int) -> Color {
@@ -81,7 +82,7 @@ pub fn cell_at(game: Game, spot: Spot) -> Cell {
   cell
 }
 
-pub const winning_floor = Cell { glyph: "◆", style: Style { ..golden, background: old_gold } }
+pub const winning_floor = Cell { glyph: "◆", style: Style { color: cream, background: old_gold } }
 
 pub fn tile_cell(tile: Tile) -> Cell {
   (glyph, color): (Text, Color) = match tile {

@@ -33,8 +33,8 @@ fn show_poster(edit app: App) {
 }
 
 fn show_ride(edit app: App, is_shaded: Bool) {
-  ui.column(height: :fill, style: look.plain, () => {
-    ui.with_size((columns, rows) => ui.row(height: :fill, gap: 1, () => {
+  ui.with_size((columns, _) => ui.column(height: :fill, style: look.plain, () => {
+    ui.with_size((_, rows) => ui.row(height: :fill, gap: 1, () => {
       // A small terminal has only the unrolled map, which is enough to play by.
       if columns > wheel.min_columns + strip.width and rows >= wheel.min_rows {
         ui.canvas((edit frame) => wheel.draw(edit frame, app.scene(), is_shaded))
@@ -43,7 +43,7 @@ fn show_ride(edit app: App, is_shaded: Bool) {
       side_panel(app)
     }))
 
-    message_lines(app)
+    message_lines(app, if columns >= 80 { 2 } else { 4 })
     key_line([
       ("arrows", "step"),
       ("space", "wait"),
@@ -54,7 +54,7 @@ fn show_ride(edit app: App, is_shaded: Bool) {
       ("?", "help"),
       ("q", "quit"),
     ])
-  })
+  }))
 
   // Keys never wait for the rings to settle.
   handle_keys(edit app)
@@ -166,7 +166,7 @@ fn legend_line(entries: [(look.Cell, Str)]) {
   line(runs)
 }
 
-fn message_lines(app: App) {
+fn message_lines(app: App, rows: Size) {
   style = if app.game.outcome() is :won {
     look.golden
   } else if app.notice is :refused(_) or app.game.outcome() is :lost {
@@ -175,7 +175,7 @@ fn message_lines(app: App) {
     look.plain
   }
 
-  ui.column(height: :fixed(2), () => ui.text(words.message(app), style: style))
+  ui.column(height: :fixed(rows), () => ui.text(words.message(app), style: style))
 }
 
 fn key_line(keys: [(Str, Str)]) {

@@ -35,8 +35,8 @@ test "u takes back a move, and r all of them" {
 test "a number boards that ride" { expect screen_after("s7").contains("7. The Grand Gallop") }
 
 // The screen's words, however they were wrapped.
-fn words_after(keys: Str) -> Text {
-  screen_after(keys).replace("\n", " ").words().list().join(" ")
+fn words_after(keys: Str, size: (Int, Int) = (80, 24)) -> Text {
+  screen_after(keys, size).replace("\n", " ").words().list().join(" ")
 }
 
 const winning_keys: [Text; ride_count] = [
@@ -160,5 +160,14 @@ test "any keys can be drawn at any size" (choices: List<u8>, columns: u8, rows: 
     if columns / 2 >= 40 and rows / 6 >= 14 and not app.is_poster_up {
       expect frame.text().contains("@")
     }
+  }
+}
+
+test "the longest messages aren't cut short on a narrow terminal" {
+  size = each((80, 24), (60, 24), (40, 24))
+  expect words_after("5aaaaaa s\r", size).contains("It can't do both.")
+  expect words_after("sss   ssa    d", size).contains("or r to ride again.")
+  for index, ride in rides.all {
+    expect words_after("{index + 1}", size).contains(ride.advice)
   }
 }

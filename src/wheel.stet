@@ -88,5 +88,5 @@ fn color_at(scene: Scene, right: F64, down: F64) -> Color {
 // The hub wears a striped canopy.
 fn hub_color(radius: F64, places: F64) -> Color {
   if radius < 1.3 or radius > hub_radius - 0.6 { return look.night }
-  if nearest(places / 2.0) % 2 == 0 { :rgb(170, 40, 55) } else { :rgb(205, 190, 165) }
+  if nearest(places / 2.0) % 2 == 0 { :rgb(175, 30, 30) } else { :rgb(212, 205, 175) }
 }
