@@ -7,6 +7,7 @@ import ./rides { Ride, RideIndex, ride_count }
 import ./scene { Scene }
 
 const frames_per_turn = 12
+const frames_per_cheer = 60
 
 // What came of the latest key.
 pub type Notice = nothing | refused(Refusal) | gathered(Plume) | pulled(Size) | hinted(Hint)
@@ -19,6 +20,7 @@ pub type App {
   pub readonly notice: Notice = :nothing,
   // The frames until the latest turn has been shown.
   frames_left: Size = 0,
+  cheer_frames_left: Size = 0,
   pub is_poster_up: Bool = false,
   pub readonly has_won: [Bool; ride_count] = [false; ride_count],
 }
@@ -48,13 +50,16 @@ pub fn App.play(edit self, move: Move) {
 
   @history.push(before)
   @frames_left = frames_per_turn
-  if @game.outcome() is :won { @has_won[@ride_index] = true }
+  if @game.outcome() is :won {
+    @has_won[@ride_index] = true
+    @cheer_frames_left = frames_per_cheer
+  }
 }
 
 pub fn App.undo(edit self) {
   @game = @history.pop() else return
   @notice = :nothing
-  @frames_left = 0
+  (@frames_left, @cheer_frames_left) = (0, 0)
 }
 
 pub fn App.ask_for_hint(edit self) {
@@ -62,14 +67,23 @@ pub fn App.ask_for_hint(edit self) {
   @notice = :hinted(hint.find(@history, @game) else panic("every ride can be won from its start"))
 }
 
-pub fn App.is_turning(self) -> Bool { @frames_left > 0 }
+pub fn App.is_animating(self) -> Bool { @frames_left > 0 or @cheer_frames_left > 0 }
 
 pub fn App.next_frame(edit self) {
-  if @is_turning() { @frames_left -= 1 }
+  if @frames_left > 0 {
+    @frames_left -= 1
+  } else if @cheer_frames_left > 0 {
+    @cheer_frames_left -= 1
+  }
 }
 
 // The rings gather speed and then slow down.
 pub fn App.scene(self) -> Scene {
   share = F64(@frames_left) / F64(frames_per_turn)
-  Scene { game: @game, remaining: share * share * (3.0 - 2.0 * share) }
+  is_cheering = @frames_left == 0 and @cheer_frames_left > 0
+  Scene {
+    game: @game,
+    remaining: share * share * (3.0 - 2.0 * share),
+    cheer: if is_cheering { 1.0 - F64(@cheer_frames_left) / F64(frames_per_cheer) } else { none },
+  }
 }

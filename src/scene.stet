@@ -3,8 +3,13 @@
 import ./game { Game }
 import ./gears { Ring }
 
-// `remaining` is the share of the latest turn that has yet to be shown, from 1 down to 0.
-pub data Scene { game: read Game, remaining: F64 }
+pub data Scene {
+  game: read Game,
+  // The share of the latest turn that has yet to be shown, from 1 down to 0.
+  remaining: F64,
+  // While a win is being cheered, how far along that is, from 0 to 1.
+  cheer: F64?,
+}
 
 // How many places behind its true position a ring is drawn.
 pub fn Scene.lag(self, ring: Ring) -> F64 { F64(@game.gearbox.amounts[ring]) * @remaining }

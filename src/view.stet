@@ -58,7 +58,7 @@ fn show_ride(edit app: App, is_shaded: Bool) {
 
   // Keys never wait for the rings to settle.
   handle_keys(edit app)
-  if app.is_turning() and ui.every("turn", frame_time) { app.next_frame() }
+  if app.is_animating() and ui.every("turn", frame_time) { app.next_frame() }
 }
 
 fn handle_keys(edit app: App) {

@@ -171,3 +171,17 @@ test "the longest messages aren't cut short on a narrow terminal" {
     expect words_after("{index + 1}", size).contains(ride.advice)
   }
 }
+
+test "a win throws confetti, which clears by itself or with an undo" {
+  var app = App.new(), session = ui.Session.new((80, 24))
+  session.send_keys(" {winning_keys[0]}")
+  for _ in 0..30 {
+    _ = render(edit session, edit app)
+    session.advance(30ms)
+  }
+
+  expect render(edit session, edit app).contains("*")
+  session.send_keys("u")
+  expect not render(edit session, edit app).contains("*")
+  expect not screen_after(winning_keys[0]).contains("*")
+}

@@ -2,7 +2,7 @@
 // is counterclockwise.
 import math { tau }
 import extra/tui { Color, Frame, Style }
-import ./carousel { Spot, place_count }
+import ./carousel { Plume, Spot, place_count }
 import ./gears { ring_count }
 import ./look
 import ./scene { Scene, nearest }
@@ -17,6 +17,9 @@ const rim_radius = hub_radius + F64(ring_count)
 
 // A terminal's cell is about twice as tall as it's wide.
 const columns_per_row = 2.0
+
+const confetti_count = 90
+const golden_angle = 2.39996
 
 data Layout { center_column: Int, center_row: Int, rows_per_ring: F64 }
 
@@ -53,12 +56,27 @@ pub fn draw(edit frame: Frame, scene: Scene, is_shaded: Bool) {
     }
   }
 
-  frame.put(
-    layout.center_column - 2,
-    layout.center_row,
-    " ♪{scene.game.beats_left.zero_pad(2)} ",
-    look.golden,
-  )
+  sign = if scene.game.outcome() is :won { "★ ★" } else { "♪{scene.game.beats_left.zero_pad(2)}" }
+  frame.put(layout.center_column - 2, layout.center_row, " {sign} ", look.golden)
+  if scene.cheer is some(progress) { throw_confetti(edit frame, layout, progress) }
+}
+
+// Confetti bursts from the hub, slows down and drifts off the bottom. The golden angle spreads it
+// evenly, with no need for random numbers.
+fn throw_confetti(edit frame: Frame, layout: Layout, progress: F64) {
+  reach = rim_radius * layout.rows_per_ring
+  fall = 2.2 * reach * progress.powi(3)
+  for piece in 0..confetti_count {
+    angle = F64(piece) * golden_angle
+    distance =
+      reach * (F64(piece + 1) / F64(confetti_count)).sqrt() * (1.0 - (1.0 - progress).powi(5))
+    frame.put(
+      layout.center_column + nearest(distance * angle.sin() * columns_per_row),
+      layout.center_row + nearest(distance * angle.cos() + fall),
+      if piece % 3 == 0 { "♪" } else { "*" },
+      look.tile_cell(:plume(Plume.all[piece % Plume.all.size])).style,
+    )
+  }
 }
 
 // Each cell holds two pixels, one above the other.
@@ -78,14 +96,16 @@ fn shade(edit frame: Frame, layout: Layout, scene: Scene) {
 fn color_at(scene: Scene, right: F64, down: F64) -> Color {
   radius = (right * right + down * down).sqrt()
   places = right.atan2(down) / tau * F64(place_count) - 0.5
-  if radius < hub_radius { return hub_color(radius, places) }
+  if radius < hub_radius {
+    return hub_color(radius, places + F64(scene.game.beats_left) + scene.remaining)
+  }
 
   ring = gears.Ring.of(nearest(radius - hub_radius - 0.5)) else return look.night
   place = nearest(places + scene.lag(ring)).floor_mod(place_count)
   look.floor_color(scene.game, Spot { ring, place })
 }
 
-// The hub wears a striped canopy.
+// The hub wears a striped canopy, which turns one place on each beat.
 fn hub_color(radius: F64, places: F64) -> Color {
   if radius < 1.3 or radius > hub_radius - 0.6 { return look.night }
   if nearest(places / 2.0) % 2 == 0 { :rgb(175, 30, 30) } else { :rgb(212, 205, 175) }
