@@ -2,7 +2,7 @@
 import ./carousel {
   Carousel, Direction, Obstacle, Plan, Plume, Spot, find_mark, is_turned, place_count,
 }
-import ./gears { Amounts, Clash, Gearbox, Lever, Paces, ring_count }
+import ./gears { Amounts, Clash, Gearbox, Lever, Paces, is_true, obeys, ring_count, thrown }
 
 pub type Move = step(Direction) | wait | pull
 
@@ -67,9 +67,34 @@ pub fn Game.play(edit self, move: Move) -> Refusal? {
       and @lead_horse == (old @lead_horse).carried(@gearbox.amounts)
   }
 
+  claim @gearbox.paces == old @gearbox.paces
   claim if move is not :pull { @gearbox == old @gearbox }
   claim if result is none and move is not :step(_) {
     @ostrich == (old @ostrich).carried(@gearbox.amounts)
+  }
+
+  // A step goes where the carousel says it lands, and is refused only if that's nowhere.
+  claim if move is :step(direction) and old @beats_left > 0 {
+    match (old @carousel).landing(old @ostrich, direction) {
+      :lands(spot) => result is none and @ostrich == spot.carried(@gearbox.amounts)
+      :blocked(obstacle) => result == some(:blocked(obstacle))
+    }
+  }
+
+  // The lever under her feet moves, unless the rings would then have no way to turn.
+  claim if move is :pull and old @beats_left > 0 {
+    if (old @carousel).tile_at(old @ostrich) is :lever(lever) {
+      match result {
+        none => @gearbox.levers == thrown(old @gearbox.levers, lever)
+        some(:jammed(clash)) => is_true(clash, @gearbox.paces, thrown(@gearbox.levers, lever))
+          and every amounts: Amounts {
+            not obeys(amounts, @gearbox.paces, thrown(@gearbox.levers, lever))
+          }
+        else => false
+      }
+    } else {
+      result == some(:no_lever)
+    }
   }
 
   // She gathers the plume that she lands on and no other, and never drops one.
