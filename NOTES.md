@@ -20,3 +20,15 @@ SPEC.md is a brief, so these are our readings of it.
 4. I never end up in a gap, a pole or a horse, and a move that's refused costs me nothing.
 5. I win if, and only if, I have every plume and pass the lead horse on the tune's last beat.
 6. Every ride can be won, and a hint never leads me astray.
+
+## Other rules
+- Each ring has 16 places. Rings are numbered from 1 at the hub.
+- Pulling a lever takes a beat, and that beat already turns by the new gears.
+- Releasing a gear is refused too, if that would set two others against each other.
+- "Ahead" is always the forward direction, even when the horses run backward. Drawing level isn't
+  passing, and only the last turn counts, not the step before it.
+- The tune is silent and moves only when she does, so there's no hurry.
+- Undo has no limit, and works after the tune has ended. Choosing a ride starts it afresh.
+- All rides are open from the start. A ride's star lasts until the program ends, as nothing is saved.
+- A hint is the first move of a win that takes the fewest steps and pulls.
+- Under 80 by 24 the wheel is left out, and the unrolled map remains.
