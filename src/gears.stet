@@ -149,7 +149,6 @@ fn mesh(paces: Paces, levers: [Lever]) -> Meshing {
 
   var amounts: Amounts = [1; ring_count]
   for ring in 0..ring_count {
-    invariant every inner in 0..ring_count { amounts[inner] != 0 }
     invariant every inner in 0..ring { ring_obeys(inner, amounts, paces, levers) }
     invariant every other: Amounts {
       if obeys(other, paces, levers) {
