@@ -33,17 +33,17 @@ fn show_poster(edit app: App) {
 }
 
 fn show_ride(edit app: App, is_shaded: Bool) {
-  ui.with_size((columns, _) => ui.column(height: :fill, style: look.plain, () => {
-    ui.with_size((_, rows) => ui.row(height: :fill, gap: 1, () => {
+  ui.with_size((columns, rows) => ui.column(height: :fill, style: look.plain, () => {
+    ui.with_size((_, upper_rows) => ui.row(height: :fill, gap: 1, () => {
       // A small terminal has only the unrolled map, which is enough to play by.
-      if columns > wheel.min_columns + strip.width and rows >= wheel.min_rows {
+      if columns > wheel.min_columns + strip.width and upper_rows >= wheel.min_rows {
         ui.canvas((edit frame) => wheel.draw(edit frame, app.scene(), is_shaded))
       }
 
       side_panel(app)
     }))
 
-    message_lines(app, if columns >= 80 { 2 } else { 4 })
+    message_lines(app, message_rows(columns, rows))
     key_line([
       ("arrows", "step"),
       ("space", "wait"),
@@ -164,6 +164,13 @@ fn legend_line(entries: [(look.Cell, Str)]) {
   }
 
   line(runs)
+}
+
+// A narrow screen needs more rows for a message, but they can't come out of the map.
+fn message_rows(columns: Size, rows: Size) -> Size {
+  // The title, the tune, the plumes and the keys have a row each.
+  spare = rows - strip.height - 4
+  if columns >= 80 { 2 } else { spare.clamp(2, 4) }
 }
 
 fn message_lines(app: App, rows: Size) {

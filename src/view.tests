@@ -185,3 +185,7 @@ test "a win throws confetti, which clears by itself or with an undo" {
   expect not render(edit session, edit app).contains("*")
   expect not screen_after(winning_keys[0]).contains("*")
 }
+
+test "a long message doesn't push the outer rings off a small screen" {
+  expect screen_after("6", (40, 14)).contains("@")
+}

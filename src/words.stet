@@ -36,7 +36,8 @@ fn situation(app: App) -> Text {
   if position.carousel.tile_at(position.ostrich) is :lever(index) {
     lever = position.gearbox.levers[index]
     verb = if lever.is_engaged { "releases" } else { "engages" }
-    return "Enter {verb} gear {lever_name(index)}, which turns {gear_text(lever.gear)}. That takes a beat."
+    effect = gear_text(lever.gear)
+    return "Enter {verb} gear {lever_name(index)}, which turns {effect}. That takes a beat."
   }
 
   if position.missing.is_empty() { goal(position) } else { app.ride().advice }
@@ -57,8 +58,9 @@ fn goal(position: Game) -> Text {
 fn pulled_text(position: Game, index: Size) -> Text {
   lever = position.gearbox.levers[index]
   verb = if lever.is_engaged { "bites" } else { "lets go" }
-  amount = position.gearbox.amounts[lever.gear.ring]
-  "Clunk! Gear {lever_name(index)} {verb}, and ring {lever.gear.ring + 1} turns {signed(amount)} on each beat."
+  ring = lever.gear.ring
+  amount = signed(position.gearbox.amounts[ring])
+  "Clunk! Gear {lever_name(index)} {verb}, and ring {ring + 1} turns {amount} on each beat."
 }
 
 fn hint_text(advice: Hint) -> Text {
