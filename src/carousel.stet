@@ -82,9 +82,31 @@ pub fn Carousel.landing(self, from: Spot, direction: Direction) -> Landing {
 
   claim if result is :lands(end) { @tile_at(end).is_footing() }
 
+  // She goes straight on, and the first thing that she can't clear decides how the step ends.
+  claim any distance in 1..=place_count {
+    is_clear(self, from, direction, distance - 1)
+      and ending_at(self, from, direction, distance) == some(result)
+  }
+
+  // She never jumps a horse, or overshoots a place where she could have stood.
+  claim if result is :lands(end) {
+    every crossed: Spot {
+      if lies_between(crossed, from, end, direction) { @tile_at(crossed) is :pole | :gap }
+    }
+  }
+
+  claim terminates
+  claim never panics
+
   is_leaping = @tile_at(from) is :bench
   var spot = from
+  spec var cleared = 0
   loop {
+    invariant 0 <= cleared < place_count and straight_on(from, direction, cleared) == some(spot)
+    invariant is_clear(self, from, direction, cleared)
+    decreases place_count - cleared
+
+    spec cleared += 1
     match direction {
       :inward if spot.ring == 0 => return :blocked(:hub)
       :outward if spot.ring == ring_count - 1 => return :blocked(:rim)
@@ -100,6 +122,45 @@ pub fn Carousel.landing(self, from: Spot, direction: Direction) -> Landing {
       :horse | :lead_horse => return :blocked(:horse)
       :floor | :bench | :plume(_) | :lever(_) => return :lands(spot)
     }
+  }
+}
+
+// The spot at this distance in one direction, or none if that's off the rings.
+spec fn straight_on(from: Spot, direction: Direction, distance: Int) -> Spot? {
+  (ring, place): (Int, Int) = match direction {
+    :inward => (from.ring - distance, from.place)
+    :outward => (from.ring + distance, from.place)
+    :forward => (from.ring, from.place + distance)
+    :backward => (from.ring, from.place - distance)
+  }
+
+  if 0 <= ring < ring_count { Spot { ring, place: place.floor_mod(place_count) } } else { none }
+}
+
+// How a step that has come this far ends, or none if it goes on.
+spec fn ending_at(rings: Carousel, from: Spot, direction: Direction, distance: Int) -> Landing? {
+  spot = straight_on(from, direction, distance)
+    else return :blocked(if direction is :inward { :hub } else { :rim })
+
+  match (rings.tile_at(from), rings.tile_at(spot)) {
+    (_, :pole) | (:bench, :gap) => none
+    (_, :gap) => :blocked(:gap)
+    (_, :horse | :lead_horse) => :blocked(:horse)
+    else => :lands(spot)
+  }
+}
+
+// Nothing within this distance ends the step.
+spec fn is_clear(rings: Carousel, from: Spot, direction: Direction, distance: Int) -> Bool {
+  every nearer in 1..=distance { ending_at(rings, from, direction, nearer) is none }
+}
+
+spec fn lies_between(spot: Spot, from: Spot, end: Spot, direction: Direction) -> Bool {
+  match direction {
+    :inward => spot.place == from.place and end.ring < spot.ring < from.ring
+    :outward => spot.place == from.place and from.ring < spot.ring < end.ring
+    :forward => spot.ring == from.ring and 0 < from.places_to(spot) < from.places_to(end)
+    :backward => spot.ring == from.ring and 0 < spot.places_to(from) < end.places_to(from)
   }
 }
 
