@@ -112,6 +112,13 @@ pub fn Game.play(edit self, move: Move) -> Refusal? {
         and has_overtaken(@ostrich, @lead_horse, @gearbox.amounts))
   }
 
+  // The gold rides on its ring, and only a lever moves it to other places.
+  claim if result is none and move is not :pull and @beats_left > 0 {
+    every spot: Spot {
+      is_gold(self, spot.carried(@gearbox.amounts)) == is_gold(old self, spot)
+    }
+  }
+
   if @beats_left == 0 { return :tune_over }
 
   var footing = @ostrich
@@ -154,6 +161,8 @@ fn passes(rider: Spot, horse: Spot, amounts: Amounts) -> Bool {
 // Whether a rider who stays on this spot will pass the lead horse on the last beat, so long as no
 // lever is pulled.
 pub fn Game.is_winning_spot(self, spot: Spot) -> Bool {
+  claim result == is_gold(self, spot)
+
   if @beats_left == 0 { return false }
   amounts = @gearbox.amounts
   turns = @beats_left - 1
@@ -164,14 +173,67 @@ pub fn Game.is_winning_spot(self, spot: Spot) -> Bool {
   )
 }
 
+// Where the tune's remaining beats leave this spot, it has just overtaken the lead horse.
+spec fn is_gold(position: Game, spot: Spot) -> Bool {
+  position.beats_left > 0
+    and has_overtaken(
+      at_tune_end(position, spot),
+      at_tune_end(position, position.lead_horse),
+      position.gearbox.amounts,
+    )
+}
+
+spec fn at_tune_end(position: Game, spot: Spot) -> Spot {
+  place = spot.place + position.beats_left * position.gearbox.amounts[spot.ring]
+  Spot { ring: spot.ring, place: place.floor_mod(place_count) }
+}
+
+// Only the prover uses this. Waiting out the tune wins from a gold place, if she has every plume,
+// and from nowhere else.
+pub fn gold_keeps_its_promise(start: Game) -> Bool {
+  require start.beats_left > 0 and start.missing.is_empty()
+
+  claim result
+
+  is_promised = start.is_winning_spot(start.ostrich)
+  var position = copy start
+  while position.beats_left > 0 {
+    invariant position.missing.is_empty()
+    invariant is_promised
+      == if position.beats_left > 0 {
+        is_gold(position, position.ostrich)
+      } else {
+        position.outcome() == :won
+      }
+
+    _ = position.play(:wait)
+  }
+
+  (position.outcome() == :won) == is_promised
+}
+
 // Whether any winning spot can be stood on.
 pub fn Game.has_winning_footing(self) -> Bool {
+  claim result == any spot: Spot { is_gold_footing(self, spot) }
+
   for ring in 0..ring_count {
+    invariant every seen: Spot {
+      if seen.ring < ring { not is_gold_footing(self, seen) }
+    }
+
     for place in 0..place_count {
+      invariant every seen: Spot {
+        if seen.ring == ring and seen.place < place { not is_gold_footing(self, seen) }
+      }
+
       spot = Spot { ring, place }
       if @is_winning_spot(spot) and @carousel.tile_at(spot).is_footing() { return true }
     }
   }
 
   false
+}
+
+spec fn is_gold_footing(position: Game, spot: Spot) -> Bool {
+  is_gold(position, spot) and position.carousel.tile_at(spot).is_footing()
 }

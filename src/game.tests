@@ -91,3 +91,16 @@ test "waiting passes on the last beat from a winning spot, and from no other" (
   while game.play(:wait) is none {}
   expect game.has_just_passed == is_promised
 }
+
+fn gold_places(game: Game, ring: gears.Ring) -> List<Int> {
+  List
+    .filled_by(place_count, place => Int(place))
+    .filter(place => game.is_winning_spot(Spot { ring, place }))
+}
+
+test "the gold is as wide as her gain on the horse, and moves when he's reversed" {
+  expect gold_places(new_game(1), 5) == [4, 5] and gold_places(new_game(3), 5) == [0, 1]
+  expect gold_places(new_game(3), each(0, 1, 2, 3, 4, 6)).is_empty()
+  expect gold_places(after(4, [:step(:backward), :pull]), 5) == [0, 1, 14, 15]
+  expect not after(1, [:wait]).has_winning_footing()
+}
