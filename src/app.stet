@@ -32,10 +32,26 @@ pub fn App.new() -> App {
 pub fn App.ride(self) -> read Ride { rides.all[@ride_index] }
 
 pub fn App.board(edit self, index: RideIndex) {
+  claim @history.is_empty() and @has_won == old @has_won
+
   self = App { ride_index: index, game: rides.all[index].start(), has_won: @has_won }
 }
 
 pub fn App.play(edit self, move: Move) {
+  // A refused move leaves nothing to take back, and any other leaves the position before it.
+  claim if @notice is :refused(_) {
+    @game == old @game and @history == old @history
+  } else {
+    @game.beats_left == old @game.beats_left - 1 and @history == old @history + [old @game]
+  }
+
+  // A star is earned by winning its ride, and is never lost.
+  claim every index: RideIndex {
+    @has_won[index]
+      == ((old @has_won)[index]
+        or (index == @ride_index and old @game.outcome() == :playing and @game.outcome() == :won))
+  }
+
   before = @game
   if @game.play(move) is some(refusal) {
     @notice = :refused(refusal)
@@ -57,12 +73,22 @@ pub fn App.play(edit self, move: Move) {
 }
 
 pub fn App.undo(edit self) {
+  claim if (old @history).is_empty() {
+    self == old self
+  } else {
+    @history + [@game] == old @history
+  }
+
+  claim @has_won == old @has_won
+
   @game = @history.pop() else return
   @notice = :nothing
   (@frames_left, @cheer_frames_left) = (0, 0)
 }
 
 pub fn App.ask_for_hint(edit self) {
+  claim self == App { ..old self, notice: @notice }
+
   if @game.outcome() is :won { return }
   @notice = :hinted(hint.find(@history, @game) else panic("every ride can be won from its start"))
 }

@@ -31,7 +31,13 @@ pub fn Carousel.tile_at(self, spot: Spot) -> Tile {
   @tiles.value[spot.ring][(spot.place - @offsets[spot.ring]).floor_mod(place_count)]
 }
 
-pub fn Carousel.has(self, tile: Tile) -> Bool { @tiles.value.any(ring => ring.has(tile)) }
+pub fn Carousel.has(self, tile: Tile) -> Bool {
+  claim every spot: Spot {
+    if @tile_at(spot) == tile { result }
+  }
+
+  @tiles.value.any(ring => ring.has(tile))
+}
 
 pub fn Carousel.turn(edit self, amounts: Amounts) {
   claim is_turned(old self, self, amounts)

@@ -27,6 +27,12 @@ pub type Game {
 
 // The ostrich starts at the plan's @, and she has to gather every plume that's on it.
 pub fn Game.new(plan: Plan, paces: Paces, take levers: List<Lever>, beats: Size) -> Game {
+  claim result.beats_left == beats
+  claim result.gearbox.paces == paces and result.gearbox.levers == old levers
+  claim every plume: Plume {
+    result.missing.has(plume) == result.carousel.has(:plume(plume))
+  }
+
   rings = Carousel.from_plan(plan)
   ostrich = find_mark(plan, '@') else panic("the plan has no ostrich")
   lead_horse = find_mark(plan, 'H') else panic("the plan has no lead horse")
@@ -45,6 +51,8 @@ pub fn Game.new(plan: Plan, paces: Paces, take levers: List<Lever>, beats: Size)
 }
 
 pub fn Game.outcome(self) -> Outcome {
+  claim (result == :playing) == (@beats_left > 0)
+
   if @beats_left > 0 {
     :playing
   } else if @has_just_passed and @missing.is_empty() {

@@ -104,6 +104,8 @@ spec fn is_made(
 
 // Fails with a Clash if the gears that start engaged contradict each other.
 pub fn Gearbox.new(paces: Paces, take levers: List<Lever>) -> Gearbox {
+  claim if succeeds { result.paces == paces and result.levers == old levers }
+
   match mesh(paces, levers) {
     :turning(amounts) => Gearbox { paces, levers, amounts }
     :jammed(clash) => fail clash
