@@ -1,5 +1,7 @@
+import random
 import ./carousel { Plan }
-import ./gears { Gear, Lever }
+import ./gears { Gear, Lever, Paces }
+import ./rides
 
 // The lead horse is faster than the ring beside him until the lever reverses him.
 const test_plan: Plan = [
@@ -24,11 +26,7 @@ fn new_game(beats: Size) -> Game {
 // Tries every line of play, and remembers nothing.
 fn can_win(position: Game) -> Bool {
   if position.outcome() is not :playing { return position.outcome() is :won }
-  moves: List<Move> = [:wait, :pull]
-  (moves + carousel.Direction.all.map(direction => Move.step(direction))).any(move => {
-    var next = copy position
-    next.play(move) is none and can_win(next)
-  })
+  successors(position).any(((_, next)) => can_win(next))
 }
 
 test "following hints wins, and then there are no more" {
@@ -40,8 +38,19 @@ test "following hints wins, and then there are no more" {
 
 test "a tune that's too short has no hint" { expect find([], new_game(2)) is none }
 
-test "a hint keeps a win in reach, or goes back no further than it has to" (moves: List<Move>) {
+test "a hint keeps a win in reach, or goes back no further than it has to" (
+  hinted: u8,
+  moves: List<Move>,
+) {
   var history = List<Game>(), position = new_game(7)
+
+  // Random moves alone never get as far as a win.
+  for _ in 0..hinted % 8 {
+    some(:play(move)) = find(history, position) else panic("the hints lost the win")
+    history.push(position)
+    expect position.play(move) is none
+  }
+
   for move in moves {
     before = position
     if position.play(move) is none { history.push(before) }
@@ -53,6 +62,130 @@ test "a hint keeps a win in reach, or goes back no further than it has to" (move
     some(:undo(count)) => {
       at = history.size - count
       expect can_win(history[at]) and not history[at + 1..].any(can_win) and not can_win(position)
+    }
+  }
+}
+
+// Each move that isn't refused, with the position that it leads to.
+fn successors(position: Game) -> List<(Move, Game)> {
+  moves: List<Move> = [:wait, :pull]
+  (moves + carousel.Direction.all.map(direction => Move.step(direction))).filter_map(move => {
+    var next = copy position
+    if next.play(move) is none { (move, next) } else { none }
+  })
+}
+
+// Every position that can come of this one, a beat at a time. They're compared whole, and not by
+// the search's keys.
+fn reachable(start: Game) -> List<Game> {
+  var found = List<Game>(), latest: List<Game> = [start]
+  while not latest.is_empty() {
+    var following = Set<Game>()
+    for position in latest {
+      for (_, next) in successors(position) { following.add(next) }
+    }
+
+    found.append(replace(edit latest, following.keys()))
+  }
+
+  found
+}
+
+// The fewest steps and pulls that win from each position. One that can't be won is left out.
+type Efforts = Map<Game, Size>
+
+// Works back from the end of the tune.
+fn efforts_for(positions: [Game]) -> Efforts {
+  var efforts = Efforts()
+  for position in reverse positions {
+    if position.outcome() is :won { efforts[position] = 0 }
+    if winning_choices(position, efforts).map(choice => choice.effort).min() is some(least) {
+      efforts[position] = least
+    }
+  }
+
+  efforts
+}
+
+fn winning_choices(position: Game, efforts: Efforts) -> List<Choice> {
+  successors(position).filter_map(((move, next)) => {
+    rest = try efforts.get(next)
+    Choice { move, effort: if move is :step(_) | :pull { rest + 1 } else { rest } }
+  })
+}
+
+// Holds the search to the table of efforts at every position, and then follows the hints.
+fn check_every_position(start: Game) {
+  positions = reachable(start)
+  efforts = efforts_for(positions)
+  var search = Search {}
+  for position in positions {
+    if position.outcome() is not :playing { continue }
+    choice = search.best_choice(position)
+    expect choice?.effort == efforts.get(position)
+    if choice is some(chosen) { expect winning_choices(position, efforts).has(chosen) }
+  }
+
+  expect effort_by_hints(start) == efforts.get(start)
+}
+
+// The steps and pulls of a player who follows the hints, or none if that doesn't win.
+fn effort_by_hints(start: Game) -> Size? {
+  var position = copy start, effort: Size = 0
+  while find([], position) is some(:play(move)) {
+    expect position.play(move) is none
+    if move is not :wait { effort += 1 }
+  }
+
+  if position.outcome() is :won { effort } else { none }
+}
+
+test "at every position of every ride, a hint begins a win with the fewest steps and pulls" {
+  set_time_limit(300s)
+  check_every_position(rides.all[each(0..rides.ride_count)].start())
+}
+
+// A short ride on the outer three rings, with two plumes and three levers that can jam. Each lever
+// and plume is in several places, so that many such rides can be won, and in more than one way.
+fn random_ride(paces: Paces, edit rng: random.Rng) -> Game {
+  var marks = copy "@Hh111222AAABBBCCCnnn|||_____...................".bytes
+  rng.shuffle(edit marks)
+  var plan = test_plan
+  for index in 0..3 {
+    plan[4 + index] = marks[index * place_count..(index + 1) * place_count].utf8_lossy()
+  }
+
+  levers: List<Lever> = [
+    Lever { gear: Gear { ring: 6, drive: :along(5) }, is_engaged: true },
+    Lever { gear: Gear { ring: 6, drive: :against(4) } },
+    Lever { gear: Gear { ring: 5, drive: :reversed } },
+  ]
+  Game.new(plan, paces, levers, 7)
+}
+
+test "on a random ride, a hint takes the least effort, or goes back the fewest moves" (
+  paces: Paces,
+  seed: u64,
+  moves: List<Move>,
+) {
+  var rng = random.new(seed)
+  start = random_ride(paces, edit rng)
+  check_every_position(start)
+
+  efforts = efforts_for(reachable(start))
+  var history = List<Game>(), position = copy start
+  for move in moves {
+    before = position
+    if position.play(move) is not none { continue }
+    history.push(before)
+
+    last_chance = (history + [position]).find_last_where(earlier => efforts.has(earlier))
+    match find(history, position) {
+      none => expect position.outcome() == :won or last_chance is none
+      some(:undo(count)) => expect count > 0 and last_chance == history.size - count
+      some(:play(hinted)) => expect winning_choices(position, efforts).any(choice => {
+        choice.move == hinted and choice.effort == efforts.get(position)
+      })
     }
   }
 }
