@@ -1,17 +1,29 @@
 // A Session runs the view with no terminal.
+import extra/tui { Frame }
+import ./game { Game }
+import ./sketch
+
+fn frame_of(edit session: ui.Session, edit app: App) -> Frame {
+  session.render((edit provider) => with ui.View = edit provider { show(edit app, false) })
+}
 
 fn render(edit session: ui.Session, edit app: App) -> Text {
-  session.render((edit provider) => with ui.View = edit provider { show(edit app, false) }).text()
+  frame_of(edit session, edit app).text()
+}
+
+// Types these keys, and waits for the rings to settle.
+fn press(edit session: ui.Session, edit app: App, keys: Str) -> Frame {
+  session.send_keys(keys)
+  loop {
+    frame = frame_of(edit session, edit app)
+    session.advance(session.next_timeout() else return frame)
+  }
 }
 
 // The screen once the poster is dismissed, these keys are typed and the rings have settled.
 fn screen_after(keys: Str, size: (Int, Int) = (80, 24)) -> Text {
   var app = App.new(), session = ui.Session.new(size)
-  session.send_keys(" {keys}")
-  loop {
-    screen = render(edit session, edit app)
-    session.advance(session.next_timeout() else return screen)
-  }
+  press(edit session, edit app, " {keys}").text()
 }
 
 test "the first ride is unrolled around the ostrich" {
@@ -188,4 +200,77 @@ test "a win throws confetti, which clears by itself or with an undo" {
 
 test "a long message doesn't push the outer rings off a small screen" {
   expect screen_after("6", (40, 14)).contains("@")
+}
+
+// Every place on the map and on the wheel of an 80 by 24 screen is as the game has it.
+fn check_pictures(frame: Frame, position: Game) {
+  expect sketch.cut_out(frame, (44, 4), (36, 7)) == sketch.map_rows(position)
+  expect sketch.cut_out(frame, (0, 0), (43, 21)) == sketch.wheel_rows(position)
+
+  // Gold with something on it has no mark of its own, so it's underlined.
+  styles = sketch.styles_of(frame)
+  for spot in sketch.all_spots {
+    tile = position.carousel.tile_at(spot)
+    if tile is :gap { continue }
+
+    is_gold = sketch.is_gold(position, spot)
+    is_hers = spot == position.ostrich
+    is_bare = tile is :floor or (tile is :plume(plume) and not position.missing.has(plume))
+    style = styles[4 + spot.ring][44 + sketch.map_column(position, spot)]
+    expect style.underline == (is_gold and (is_hers or not is_bare))
+    expect (style.background == look.winning_floor.style.background) == (is_gold and not is_hers)
+
+    (column, row) = sketch.wheel_cell(spot)
+    expect styles[row][column] == style
+  }
+}
+
+test "the map and the wheel show the game after each move of a win" {
+  index = each(0..ride_count)
+  var app = App.new(), session = ui.Session.new((80, 24))
+  for key in "{index + 1}{winning_keys[index]}".chars {
+    frame = press(edit session, edit app, "{key}")
+    check_pictures(frame, app.game)
+  }
+}
+
+// Random keys seldom reach a lever, so these first go part of the way to a win.
+test "the map and the wheel show the game wherever she strays" (
+  index: rides.RideIndex,
+  followed: u8,
+  choices: [u8; 6],
+) {
+  var app = App.new(), session = ui.Session.new((80, 24))
+  route = winning_keys[index]
+  session.send_keys("{index + 1}{route[..followed % route.size]}")
+  keys = "wasd \ru".char_list()
+  for choice in choices {
+    frame = press(edit session, edit app, "{keys[choice % keys.size]}")
+    check_pictures(frame, app.game)
+  }
+}
+
+test "a reversed ring glides from where it was too, on the map and on the wheel" {
+  var app = App.new(), session = ui.Session.new((80, 24))
+  before = press(edit session, edit app, "3ss s   w \r")
+  expect app.game.gearbox.amounts[6] == -2
+
+  session.send_keys(" ")
+  first = frame_of(edit session, edit app)
+  expect sketch.cut_out(first, (44, 4), (36, 7)) == sketch.cut_out(before, (44, 4), (36, 7))
+  expect sketch.cut_out(first, (0, 0), (43, 21))
+    == sketch.cut_out(before, (0, 0), (43, 21)).map(row => row.replace("♪06", "♪05"))
+}
+
+// Ring 6 gains 3 places a beat on the reversed horses. These rows were worked out by hand.
+test "the gold appears when the horses are reversed, and falls in a gap if that's a beat late" {
+  before = screen_after("3ss s   w ", (40, 24))
+  expect before.contains("6 · · · ·       ║ · · · ·       ║ +1")
+
+  horses = "7 · ♞ · ·       · · ♘ · ♘ · ♘ · ♘ -2"
+  in_time = screen_after("3ss s   w \r", (40, 24))
+  expect in_time.contains("6 ◆ ◆ ◆       ║ · · · ·       ║ · +1\n{horses}")
+
+  late = screen_after("3ss s   w  \r", (40, 24))
+  expect late.contains("6 · ·   ◇ ◇ ║ · · · ·       ║ · · +1\n{horses}")
 }
