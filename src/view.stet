@@ -3,13 +3,14 @@ import extra/term_ui as ui
 import extra/tui { Run, Style }
 import ./app { App }
 import ./carousel { Plume }
-import ./gears { Clash }
+import ./layout { Panel }
 import ./look
 import ./poster
 import ./rides { ride_count }
 import ./strip
 import ./wheel
 import ./words
+import ./gears
 
 const frame_time = 30ms
 
@@ -40,10 +41,10 @@ fn show_ride(edit app: App, is_shaded: Bool) {
         ui.canvas((edit frame) => wheel.draw(edit frame, app.scene(), is_shaded))
       }
 
-      side_panel(app)
+      side_panel(app, Panel.new(upper_rows, app.game.gearbox.levers.size))
     }))
 
-    message_lines(app, message_rows(columns, rows))
+    message_lines(app, layout.message_rows(columns, rows))
     key_line([
       ("arrows", "step"),
       ("space", "wait"),
@@ -75,16 +76,37 @@ fn handle_keys(edit app: App) {
 
 fn is_typed(char: Char) -> Bool { ui.is_pressed(:char(char)) }
 
-fn side_panel(app: App) {
+fn side_panel(app: App, panel: Panel) {
   ui.column(width: :fixed(strip.width), height: :fill, () => {
-    title_line(app)
-    tune_line(app)
-    plume_line(app)
+    if panel.has_full_header {
+      title_line(app)
+      tune_line(app)
+      line([Run { text: "Plumes", style: look.muted }] + plume_marks(app))
+    } else {
+      short_header(app)
+    }
+
+    if panel.has_map_heading { ui.label(strip.heading, style: look.muted) }
     ui.canvas(height: :fixed(strip.height), (edit frame) => strip.draw(edit frame, app.scene()))
-    ui.label("")
-    for index in 0..app.game.gearbox.levers.size { lever_line(app, index) }
-    ui.label("")
-    legend()
+
+    if panel.has_spacing { ui.label("") }
+    if panel.has_row_per_lever {
+      for index in 0..app.game.gearbox.levers.size { lever_line(app, index) }
+    } else {
+      shared_lever_line(app)
+    }
+
+    if panel.has_spacing { ui.label("") }
+    if panel.has_legend { legend() }
+  })
+}
+
+fn short_header(app: App) {
+  ui.row(() => {
+    ui.label(app.ride().name, style: look.golden)
+    line(plume_marks(app))
+    ui.spacer()
+    ui.label("{app.game.beats_left} left")
   })
 }
 
@@ -111,15 +133,15 @@ fn tune_line(app: App) {
   })
 }
 
-fn plume_line(app: App) {
-  var runs: List<Run> = [Run { text: "Plumes", style: look.muted }]
+fn plume_marks(app: App) -> List<Run> {
+  var runs = List<Run>()
   for plume in Plume.all {
     if not app.game.carousel.has(:plume(plume)) { continue }
     glyph = if app.game.missing.has(plume) { "○" } else { "§" }
     runs.push(Run { text: " {glyph}", style: look.tile_cell(:plume(plume)).style })
   }
 
-  line(runs)
+  runs
 }
 
 // After a refusal, the two gears that disagree show what each of them asks.
@@ -127,7 +149,7 @@ fn lever_line(app: App, index: Size) {
   lever = app.game.gearbox.levers[index]
   state = if lever.is_engaged { "● on " } else { "○ off" }
   text = "{look.lever_name(index)} {state} {words.gear_text(lever.gear)}"
-  if app.notice is :refused(:jammed(clash)) and asked_in(clash, index) is some(amount) {
+  if blamed_amount(app, index) is some(amount) {
     ui.row(style: look.alarmed, () => {
       ui.label(text)
       ui.spacer()
@@ -138,7 +160,24 @@ fn lever_line(app: App, index: Size) {
   }
 }
 
-fn asked_in(clash: Clash, lever: Size) -> gears.Amount? {
+// This leaves out what each gear does, which the message says when she stands on its lever.
+fn shared_lever_line(app: App) {
+  ui.row(
+    gap: 2,
+    () => for index, lever in app.game.gearbox.levers {
+      text = "{look.lever_name(index)} {if lever.is_engaged { "●" } else { "○" }}"
+      if blamed_amount(app, index) is some(amount) {
+        ui.label("{text} ✗ {words.signed(amount)}", style: look.alarmed)
+      } else {
+        ui.label(text, style: if lever.is_engaged { look.plain } else { look.muted })
+      }
+    },
+  )
+}
+
+// What this lever's gear asked for, if it's one of two that have just refused a pull.
+fn blamed_amount(app: App, lever: Size) -> gears.Amount? {
+  :refused(:jammed(clash)) = app.notice else return none
   [clash.first, clash.second].first_where(demand => demand.lever == lever)?.amount
 }
 
@@ -164,13 +203,6 @@ fn legend_line(entries: [(look.Cell, Str)]) {
   }
 
   line(runs)
-}
-
-// A narrow screen needs more rows for a message, but they can't come out of the map.
-fn message_rows(columns: Size, rows: Size) -> Size {
-  // The title, the tune, the plumes and the keys have a row each.
-  spare = rows - strip.height - 4
-  if columns >= 80 { 2 } else { spare.clamp(2, 4) }
 }
 
 fn message_lines(app: App, rows: Size) {

@@ -48,8 +48,10 @@ test "a number boards that ride" { expect screen_after("s7").contains("7. The Gr
 
 // The screen's words, however they were wrapped.
 fn words_after(keys: Str, size: (Int, Int) = (80, 24)) -> Text {
-  screen_after(keys, size).replace("\n", " ").words().list().join(" ")
+  unwrapped(screen_after(keys, size))
 }
+
+fn unwrapped(screen: Str) -> Text { screen.replace("\n", " ").words().list().join(" ") }
 
 const winning_keys: [Text; ride_count] = [
   "sss   ssa     ",
@@ -171,6 +173,7 @@ test "any keys can be drawn at any size" (choices: List<u8>, columns: u8, rows: 
     frame = session.render((edit provider) => with ui.View = edit provider { show(edit app, true) })
     if columns / 2 >= 40 and rows / 6 >= 14 and not app.is_poster_up {
       expect frame.text().contains("@")
+      check_readouts(frame, app)
     }
   }
 }
@@ -199,7 +202,8 @@ test "a win throws confetti, which clears by itself or with an undo" {
 }
 
 test "a long message doesn't push the outer rings off a small screen" {
-  expect screen_after("6", (40, 14)).contains("@")
+  screen = screen_after("6", (40, 14))
+  expect screen.contains("@") and screen.contains(sketch.map_rows(rides.all[5].start()).join("\n"))
 }
 
 // Every place on the map and on the wheel of an 80 by 24 screen is as the game has it.
@@ -273,4 +277,91 @@ test "the gold appears when the horses are reversed, and falls in a gap if that'
 
   late = screen_after("3ss s   w  \r", (40, 24))
   expect late.contains("6 · ·   ◇ ◇ ║ · · · ·       ║ · · +1\n{horses}")
+}
+
+// The beats, the plumes, each ring's amount, each lever and the message are all there, and whole.
+fn check_readouts(frame: Frame, app: App) {
+  screen = frame.text()
+  shown = unwrapped(screen)
+  position = app.game
+  expect shown.contains(" {position.beats_left} left") and shown.contains(words.message(app))
+
+  plumes = app.ride()
+    .start().missing
+    .map(plume => if position.missing.has(plume) { "○" } else { "§" })
+    .join(" ")
+  expect shown.contains("Plumes {plumes} ") or shown.contains("{app.ride().name} {plumes} ")
+
+  // Only the row of keys may be cut short.
+  expect not screen.lines()[..frame.rows - 1].any(row => row.contains("…"))
+
+  for index, lever in position.gearbox.levers {
+    name = "{Char('A' + u8(index))} {if lever.is_engaged { "●" } else { "○" }}"
+    detail = "{if lever.is_engaged { "on" } else { "off" }} {words.gear_text(lever.gear)}"
+    var blame = ""
+    if app.notice is :refused(:jammed(clash)) {
+      for demand in [clash.first, clash.second] {
+        if demand.lever == index { blame = " ✗ {words.signed(demand.amount)}" }
+      }
+    }
+
+    expect shown.contains("{name}{blame}") or shown.contains("{name} {detail}{blame}")
+    if frame.rows >= 18 { expect shown.contains("{name} {detail}{blame}") }
+  }
+
+  expect shown.count("✗") == if app.notice is :refused(:jammed(_)) { 2 } else { 0 }
+}
+
+test "a jam is explained in full at 40 by 14" {
+  expect screen_after("5aaaaaa s\r", (40, 14)).starts_with("""
+    Crossed Teeth ○ ○ ○          12 left
+    1 · · Π · · · ║ · · · Π · · · ║ · +1
+    2 · ║     · ·     @ ║     · ·     +2
+    3   · · ║ · Π       § · ║ § Π     +1
+    4 · · ║     ·     A · ║     ·     +3
+    5 · Π     ║ ·   · § Π     ║ ·   · +2
+    6 ·       ║     · ·       ║     · +1
+    7       ║   ♘ · ♘ · ♘ · ♘ · ♞   ║ +1
+    A ● ✗ +1  B ○ ✗ -2
+    The lever won't move: gear A would turn
+    ring 7 by +1 (with ring 6), but gear B
+    would turn it by -2 (against ring 2). It
+    can't do both.
+    """)
+}
+
+test "both levers of a jam are listed in full at 60 by 18" {
+  screen = screen_after("5aaaaaa s\r", (60, 18))
+  expect screen.contains(
+    "A ● on  ring 7 with ring 6      ✗ +1\nB ○ off ring 7 against ring 2   ✗ -2"
+  )
+}
+
+test "nothing that she plays by is lost at any size from 40 by 14 up" {
+  set_time_limit(120s)
+  keys = each(
+    "1",
+    "2",
+    "3",
+    "4",
+    "5",
+    "6",
+    "7",
+    "5aaaaaa s\r",
+    "1sss   ssa    d",
+    "1sss   ssa    dh",
+    "7{winning_keys[6]}",
+  )
+  var app = App.new(), session = ui.Session.new((80, 24))
+  _ = press(edit session, edit app, keys)
+  map = sketch.map_rows(app.game)
+  for columns in 40..=82 {
+    for rows in 14..=26 {
+      session.resize((columns, rows))
+      frame = frame_of(edit session, edit app)
+      check_readouts(frame, app)
+      screen = frame.text()
+      expect map.all(row => screen.contains(row))
+    }
+  }
 }
