@@ -30,28 +30,40 @@ const rules = """
   After each move, every ring turns by its own amount. She swings past poles, and leaps gaps from a bench. Levers reverse or link the rings.
   """
 
+const short_rules = """
+  Gather her plumes, then pass the lead horse on the last beat, from a gold place. Every ring turns after each move. She swings past poles, and leaps gaps from a bench. Levers reverse or link the rings.
+  """
+
 const keys: List<(Text, Text)> = [
   ("↑ ↓  w s", "step inward or outward"),
-  ("← →  a d", "step back or forward along the ring"),
+  ("← →  a d", "step back or forward"),
   ("space", "wait a beat"),
-  ("enter", "pull the lever that she's standing on"),
+  ("enter", "pull the lever she's on"),
   ("u  r  h", "undo, restart, hint"),
-  ("1-7  ?  q", "choose a ride, see this again, quit"),
+  ("1-7  ?  q", "choose a ride, help, quit"),
 ]
 
-pub fn show() {
-  ui.with_size((columns, _) => ui.row(height: :fill, gap: 2, padding: (1, 1), () => {
-    if columns >= 3 * portrait_width {
-      ui.canvas(width: :fixed(portrait_width), (edit frame) => draw_portrait(edit frame))
-    }
+// A smaller screen gets the short rules, and no blank rows.
+const full_columns = 60
+const full_rows = 23
 
-    ui.column(width: :at_most(64), gap: 1, () => {
-      ui.label("THE OSTRICH OVERTAKES", style: look.golden)
-      ui.text(rules)
-      ui.column(() => for (key, action) in keys { key_row(key, action) })
-      ui.label("Press space to ride.", style: look.golden)
+pub fn show() {
+  ui.with_size((columns, rows) => {
+    is_full = columns >= full_columns and rows >= full_rows
+    spacing: Size = if is_full { 1 } else { 0 }
+    ui.row(height: :fill, gap: 2, padding: (1, spacing), () => {
+      if is_full and columns >= 3 * portrait_width {
+        ui.canvas(width: :fixed(portrait_width), (edit frame) => draw_portrait(edit frame))
+      }
+
+      ui.column(width: :at_most(64), gap: spacing, () => {
+        ui.label("THE OSTRICH OVERTAKES", style: look.golden)
+        ui.text(if is_full { rules } else { short_rules })
+        ui.column(() => for (key, action) in keys { key_row(key, action) })
+        ui.label("Press space to ride.", style: look.golden)
+      })
     })
-  }))
+  })
 }
 
 fn key_row(key: Str, action: Str) {

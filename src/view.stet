@@ -16,6 +16,15 @@ const frame_time = 30ms
 
 const note_glyphs: [Text; 8] = ["▁", "▂", "▃", "▄", "▅", "▆", "▇", "█"]
 
+const playing_keys: List<(Text, Text)> = [
+  ("arrows", "step"),
+  ("space", "wait"),
+  ("enter", "pull"),
+  ("u", "undo"),
+  ("h", "hint"),
+  ("1-7", "ride"),
+]
+
 // This runs again after every key or timer, so change the state only inside a handler.
 pub fn show(edit app: App, is_shaded: Bool) {
   if app.is_poster_up { show_poster(edit app) } else { show_ride(edit app, is_shaded) }
@@ -45,16 +54,7 @@ fn show_ride(edit app: App, is_shaded: Bool) {
     }))
 
     message_lines(app, layout.message_rows(columns, rows))
-    key_line([
-      ("arrows", "step"),
-      ("space", "wait"),
-      ("enter", "pull"),
-      ("u", "undo"),
-      ("h", "hint"),
-      ("1-7", "ride"),
-      ("?", "help"),
-      ("q", "quit"),
-    ])
+    key_line(columns)
   }))
 
   // Keys never wait for the rings to settle.
@@ -217,14 +217,24 @@ fn message_lines(app: App, rows: Size) {
   ui.column(height: :fixed(rows), () => ui.text(words.message(app), style: style))
 }
 
-fn key_line(keys: [(Str, Str)]) {
+// Names as many keys as there's room for, and always the ways to get help and to quit.
+fn key_line(columns: Size) {
+  ending = key_runs("?", "help  ") + key_runs("q", "quit")
   var runs = List<Run>()
-  for (key, action) in keys {
-    runs.push(Run { text: key, style: Style { ..look.plain, bold: true } })
-    runs.push(Run { text: " {action}  ", style: look.muted })
+  for (key, action) in playing_keys {
+    entry = key_runs(key, "{action}  ")
+    if tui.row_width(runs) + tui.row_width(entry) + tui.row_width(ending) > columns { break }
+    runs.append(entry)
   }
 
-  line(runs)
+  line(runs + ending)
+}
+
+fn key_runs(key: Str, action: Str) -> List<Run> {
+  [
+    Run { text: key, style: Style { ..look.plain, bold: true } },
+    Run { text: " {action}", style: look.muted },
+  ]
 }
 
 fn line(take runs: List<Run>) { ui.styled_text(runs, wraps: false) }

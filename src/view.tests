@@ -292,8 +292,7 @@ fn check_readouts(frame: Frame, app: App) {
     .join(" ")
   expect shown.contains("Plumes {plumes} ") or shown.contains("{app.ride().name} {plumes} ")
 
-  // Only the row of keys may be cut short.
-  expect not screen.lines()[..frame.rows - 1].any(row => row.contains("…"))
+  expect shown.ends_with("? help q quit") and not screen.contains("…")
 
   for index, lever in position.gearbox.levers {
     name = "{Char('A' + u8(index))} {if lever.is_engaged { "●" } else { "○" }}"
@@ -313,7 +312,7 @@ fn check_readouts(frame: Frame, app: App) {
 }
 
 test "a jam is explained in full at 40 by 14" {
-  expect screen_after("5aaaaaa s\r", (40, 14)).starts_with("""
+  expect screen_after("5aaaaaa s\r", (40, 14)).trim_end() == """
     Crossed Teeth ○ ○ ○          12 left
     1 · · Π · · · ║ · · · Π · · · ║ · +1
     2 · ║     · ·     @ ║     · ·     +2
@@ -327,7 +326,8 @@ test "a jam is explained in full at 40 by 14" {
     ring 7 by +1 (with ring 6), but gear B
     would turn it by -2 (against ring 2). It
     can't do both.
-    """)
+    arrows step  space wait  ? help  q quit
+    """
 }
 
 test "both levers of a jam are listed in full at 60 by 18" {
@@ -362,6 +362,21 @@ test "nothing that she plays by is lost at any size from 40 by 14 up" {
       check_readouts(frame, app)
       screen = frame.text()
       expect map.all(row => screen.contains(row))
+    }
+  }
+}
+
+test "a wide screen names every key" {
+  expect screen_after("")
+    .contains("arrows step  space wait  enter pull  u undo  h hint  1-7 ride  ? help  q quit")
+}
+
+test "the poster keeps its rules and its keys at any size from 40 by 14 up" {
+  for columns in 40..=100 {
+    for rows in 14..=26 {
+      shown = words_after("?", (columns, rows))
+      expect not shown.contains("…") and shown.contains("Levers")
+      expect shown.contains("help, quit") and shown.contains("Press space to ride.")
     }
   }
 }
