@@ -57,3 +57,13 @@ test "a step on a ring of poles comes back to where it began" {
 }
 
 expect find_mark(test_plan, 'H') == at(3, 8) and find_mark(test_plan, '@') is none
+
+test "each mark of a plan is read as its own tile, in its own place" {
+  var plan = test_plan
+  plan[2] = ".@_n|hH1234ABCDE"
+  carousel = Carousel.from_plan(plan)
+  tiles = List.filled_by(place_count, place => carousel.tile_at(at(2, place)))
+  expect tiles[..7] == [:floor, :floor, :gap, :bench, :pole, :horse, :lead_horse]
+  expect tiles[7..11] == [:plume(:crimson), :plume(:ivory), :plume(:jade), :plume(:azure)]
+  expect tiles[11..] == [:lever(0), :lever(1), :lever(2), :lever(3), :lever(4)]
+}

@@ -179,7 +179,7 @@ test "any keys can be drawn at any size" (choices: List<u8>, columns: u8, rows: 
 }
 
 test "the longest messages aren't cut short on a narrow terminal" {
-  size = each((80, 24), (60, 24), (40, 24))
+  size = each((80, 24), (60, 24), (40, 24), (36, 24))
   expect words_after("5aaaaaa s\r", size).contains("It can't do both.")
   expect words_after("sss   ssa    d", size).contains("or r to ride again.")
   for index, ride in rides.all {
@@ -348,6 +348,7 @@ test "nothing that she plays by is lost at any size from 40 by 14 up" {
     "6",
     "7",
     "5aaaaaa s\r",
+    "7ds s\r",
     "1sss   ssa    d",
     "1sss   ssa    dh",
     "7{winning_keys[6]}",
@@ -378,5 +379,41 @@ test "the poster keeps its rules and its keys at any size from 40 by 14 up" {
       expect not shown.contains("…") and shown.contains("Levers")
       expect shown.contains("help, quit") and shown.contains("Press space to ride.")
     }
+  }
+}
+
+test "a jam among five levers blames just the two that disagree" {
+  screen = words_after("7ds sa\r", (40, 14))
+  expect screen.contains("A ○ B ○ ✗ +3 C ● D ○ E ● ✗ -2")
+  expect screen.contains(
+    "gear B would turn ring 6 by +3 (with ring 3), but gear E would turn it by -2 (in reverse)."
+  )
+}
+
+// These are the narrowest screens that give a message four, three and two rows.
+test "all that's said on the way to a win fits on a short screen" {
+  index = each(0..ride_count)
+  var app = App.new(), session = ui.Session.new((each(40, 60, 80), 14))
+  for key in "{index + 1}{winning_keys[index]}".chars {
+    frame = press(edit session, edit app, "{key}")
+    check_readouts(frame, app)
+  }
+}
+
+test "once she has every plume, the message says whether she's on gold, or if there's any" {
+  index = each(0..ride_count)
+  var app = App.new(), session = ui.Session.new((80, 24))
+  for key in "{index + 1}{winning_keys[index]}".chars {
+    shown = unwrapped(press(edit session, edit app, "{key}").text())
+    position = app.game
+    if not position.missing.is_empty() or position.beats_left == 0 { continue }
+    if position.carousel.tile_at(position.ostrich) is :lever(_) { continue }
+
+    gold = sketch.all_spots.filter(spot => {
+      sketch.is_gold(position, spot) and position.carousel.tile_at(spot).is_footing()
+    })
+
+    expect shown.contains("Hold on!") == gold.has(position.ostrich)
+    expect shown.contains("there's no gold place") == gold.is_empty()
   }
 }
