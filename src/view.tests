@@ -76,6 +76,8 @@ test "a lever that would jam names both gears, and what each asks, and costs no 
 test "a lever says what it will do, and then what it did" {
   expect words_after("3ss s   w ").contains("Enter engages gear A, which turns ring 7 in reverse.")
   expect words_after("3ss s   w \r").contains("Gear A bites, and ring 7 turns -2 on each beat.")
+  expect words_after("5ddddss").contains("Enter releases gear A, which turns ring 7 with ring 6.")
+  expect words_after("5ddddss\r").contains("Gear A lets go, and ring 7 turns +3 on each beat.")
 }
 
 test "a move that's refused says why, and isn't a move to take back" {
