@@ -32,3 +32,10 @@ SPEC.md is a brief, so these are our readings of it.
 - All rides are open from the start. A ride's star lasts until the program ends, as nothing is saved.
 - A hint is the first move of a win that takes the fewest steps and pulls.
 - Under 80 by 24 the wheel is left out, and the unrolled map remains.
+- From 40 by 14 up, the screen always has the beats left, the plumes, every ring and its amount, every
+  lever's state, what the two gears of a jam ask, the whole message, and the keys for help and quitting.
+  On anything smaller, what doesn't fit is cut off.
+- A short screen may leave out the legend, the map's heading, the tune's notes, the stars and the
+  ride's number. Under 18 rows the levers may share a row, and then a lever says what it does only
+  when she stands on it.
+- Under 60 by 23 the poster gives the rules in short.

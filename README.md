@@ -7,8 +7,9 @@ horse on the tune's last beat, from a ring beside his. There are seven rides.
     stet build
     tmp/main
 
-It's best at 80 by 24 or larger, with 256 colors or more. The wheel shows the carousel from above.
-The map beside it shows the same rings unrolled around her, and that's the way the arrows point.
+It's best at 80 by 24 or larger, with 256 colors or more, and needs at least 40 by 14. The wheel
+shows the carousel from above. The map beside it shows the same rings unrolled around her, and
+that's the way the arrows point.
 
 | Key | What it does |
 |-|-|
@@ -28,7 +29,7 @@ The map beside it shows the same rings unrolled around her, and that's the way t
 | `║` | A brass pole. She swings past it, and past any others in line |
 | `Π` | A bench. A step from one leaps every gap in its way |
 | `A` to `E` | A lever. Its gear reverses a ring, or links it to turn with or against an inner one |
-| `◆` `◇` | A gold place, which will pass the lead horse on the last beat if no lever moves. `◇` is in a gap |
+| `◆` `◇` | A gold place, which will pass the lead horse on the last beat if no lever moves. `◇` is in a gap, and any other mark on gold is underlined |
 
 ## What's proved
 - A move takes one beat, and turns each ring by just the whole number of places that the engaged
@@ -37,15 +38,29 @@ The map beside it shows the same rings unrolled around her, and that's the way t
   to turn, and the two gears and amounts that it blames do conflict. Putting that into words is only
   tested.
 - A turn keeps the figures on a ring in their order, and only a step moves the ostrich among them.
+- A step goes straight in its direction, past poles, and past gaps if it starts on a bench. She
+  lands on the first footing, and is refused only if a horse, the hub, the rim or a gap that she
+  can't leap comes first. She never jumps a horse.
 - She's never in a gap, a pole or a horse, and a move that's refused changes nothing in the ride.
-- She gathers just the plumes that she lands on. She wins if, and only if, none is missing and the
-  last beat's turn carries her past the lead horse from a ring beside his.
+- Every plume on the carousel starts out missing, and she gathers just those that she lands on. She
+  wins if, and only if, none is missing and the last beat's turn carries her past the lead horse
+  from a ring beside his.
+- Once she has every plume, waiting out the tune wins from a gold place, and from no other. The gold
+  rides on its ring until a lever is pulled. Drawing it is only tested.
+- Undo brings back the position before the latest move, and asking for a hint changes nothing in the
+  ride. A move earns a star just when it wins, and undoing or changing rides takes none away.
 
 ## What's only tested
-- Where a step, a swing or a leap lands, and reading each ride's plan and its plumes.
+- Reading each ride's plan. The proofs start from the carousel that was read.
 - That every ride can be won, and that those with levers need them.
-- The hints, which are compared with a plain search on a small ride, and followed to a win on all
-  seven.
-- The gold places, undo, the keys and everything on the screen.
+- That a hint begins a win with the fewest steps and pulls. The search is compared with a plain one
+  at every position that can be reached on all seven rides, and on small random rides. How far a
+  hint says to go back is compared on small rides alone.
+- The map and the wheel. At 80 by 24, each place's mark and its gold are compared with a plain
+  sketch after every move of a win on each ride, and after random moves off those routes.
+- That a small terminal loses nothing that she plays by. Each ride's start, two jams, a win, a loss
+  and a hint are drawn at every size from 40 by 14 to 82 by 26. The rows that the panel is given are
+  proved to fit, but not that each part keeps to its rows.
+- The keys, the wording and the rest of the screen.
 
 Indexes and arithmetic that aren't proved safe are checked at run time.
