@@ -36,6 +36,10 @@ fn main() {
   // The first hint of the last ride is the longest search that the game makes.
   terminal.add("7h".bytes)
   wait_for(terminal, edit screen, "you can still win")
+
+  // A key that's held down for ten seconds repeats about 300 times.
+  terminal.add("{"h".repeat(300)}d".bytes)
+  wait_for(terminal, edit screen, "27 left")
   terminal.add("q".bytes)
 
   // Read to the end, since it can't end while the terminal's buffer is full.
