@@ -33,6 +33,7 @@ pub fn App.ride(self) -> read Ride { rides.all[@ride_index] }
 
 pub fn App.board(edit self, index: RideIndex) {
   claim @history.is_empty() and @has_won == old @has_won
+  claim @notice is not :hinted(_)
 
   self = App { ride_index: index, game: rides.all[index].start(), has_won: @has_won }
 }
@@ -44,6 +45,9 @@ pub fn App.play(edit self, move: Move) {
   } else {
     @game.beats_left == old @game.beats_left - 1 and @history == old @history + [old @game]
   }
+
+  // A hint never outlasts the position that it was for.
+  claim @notice is not :hinted(_)
 
   // A star is earned by winning its ride, and is never lost.
   claim every index: RideIndex {
@@ -76,7 +80,7 @@ pub fn App.undo(edit self) {
   claim if (old @history).is_empty() {
     self == old self
   } else {
-    @history + [@game] == old @history
+    @history + [@game] == old @history and @notice is not :hinted(_)
   }
 
   claim @has_won == old @has_won
@@ -88,6 +92,9 @@ pub fn App.undo(edit self) {
 
 pub fn App.ask_for_hint(edit self) {
   claim self == App { ..old self, notice: @notice }
+
+  // A search takes longer than a held key takes to repeat, so a hint that's showing just stays.
+  claim if old @notice is :hinted(_) { hint.find never called and self == old self }
 
   if @game.outcome() is :won { return }
   @notice = :hinted(hint.find(@history, @game) else panic("every ride can be won from its start"))

@@ -40,6 +40,15 @@ fn main() {
   // A key that's held down for ten seconds repeats about 300 times.
   terminal.add("{"h".repeat(300)}d".bytes)
   wait_for(terminal, edit screen, "27 left")
+
+  // The game keeps up with any other key that's held, too.
+  for key in "wasd \rur7?".chars {
+    terminal.add("{"{key}".repeat(300)}1".bytes)
+    wait_for(terminal, edit screen, "1. The Loose Bolt")
+    terminal.add("7".bytes)
+    wait_for(terminal, edit screen, "7. The Grand Gallop")
+  }
+
   terminal.add("q".bytes)
 
   // Read to the end, since it can't end while the terminal's buffer is full.
