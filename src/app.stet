@@ -96,7 +96,7 @@ pub fn App.ask_for_hint(edit self) {
   // A search takes longer than a held key takes to repeat, so a hint that's showing just stays.
   claim if old @notice is :hinted(_) { hint.find never called and self == old self }
 
-  if @game.outcome() is :won { return }
+  if @game.outcome() is :won or @notice is :hinted(_) { return }
   @notice = :hinted(hint.find(@history, @game) else panic("every ride can be won from its start"))
 }
 
