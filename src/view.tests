@@ -419,3 +419,11 @@ test "once she has every plume, the message says whether she's on gold, or if th
     expect shown.contains("there's no gold place") == gold.is_empty()
   }
 }
+
+test "advice about a lever isn't repeated once the lever has moved" {
+  released = words_after("5ddddss\rd")
+  expect released.contains("A ○ off") and not released.contains("Lever A holds the horses")
+
+  reversed = words_after("3ss s   w \rd ")
+  expect reversed.contains("A ● on") and not reversed.contains("press Enter to reverse")
+}
