@@ -427,3 +427,28 @@ test "advice about a lever isn't repeated once the lever has moved" {
   reversed = words_after("3ss s   w \rd ")
   expect reversed.contains("A ● on") and not reversed.contains("press Enter to reverse")
 }
+
+// Each ride's advice is written for the gears that it starts with.
+test "while plumes are missing, the advice is given just if the gears are as they started" (
+  choices: [u8; 6],
+) {
+  index = each(0..ride_count)
+  ride = rides.all[index]
+  strays = choices.map(choice => "wasd \ru".char_list()[choice % 7])
+  route = winning_keys[index]
+  for followed in 0..route.size {
+    var app = App.new(), session = ui.Session.new((40, 14))
+    session.send_keys("{index + 1}{route[..followed]}")
+    for key in strays {
+      session.send_keys("{key}")
+      shown = unwrapped(render(edit session, edit app))
+      position = app.game
+      is_idle = app.notice is :nothing
+        and position.outcome() is :playing
+        and position.carousel.tile_at(position.ostrich) is not :lever(_)
+      is_as_started = position.gearbox.levers == ride.levers
+      expect shown.contains(ride.advice)
+        == (is_idle and is_as_started and not position.missing.is_empty())
+    }
+  }
+}
