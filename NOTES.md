@@ -30,6 +30,7 @@ SPEC.md is a brief, so these are our readings of it.
 - The tune is silent and moves only when she does, so there's no hurry.
 - Undo has no limit, and works after the tune has ended. Choosing a ride starts it afresh.
 - All rides are open from the start. A ride's star lasts until the program ends, as nothing is saved.
+- A ride's opening advice is shown only while its levers stand as they did at the start.
 - A hint is the first move of a win that takes the fewest steps and pulls.
 - Under 80 by 24 the wheel is left out, and the unrolled map remains.
 - From 40 by 14 up, the screen always has the beats left, the plumes, every ring and its amount, every

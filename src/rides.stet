@@ -9,6 +9,7 @@ pub type Tune = Text where it.bytes.all(note => note is '1'..='8')
 
 pub data Ride {
   name: Text,
+  // It's shown only while the levers stand as they do at the start.
   advice: Text,
   tune: Tune,
   paces: Paces,

@@ -426,6 +426,8 @@ test "advice about a lever isn't repeated once the lever has moved" {
 
   reversed = words_after("3ss s   w \rd ")
   expect reversed.contains("A ● on") and not reversed.contains("press Enter to reverse")
+  expect released.contains("3 plumes still to find.")
+    and reversed.contains("1 plume still to find.")
 }
 
 // Each ride's advice is written for the gears that it starts with.

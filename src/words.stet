@@ -40,7 +40,13 @@ fn situation(app: App) -> Text {
     return "Enter {verb} gear {lever_name(index)}, which turns {effect}. That takes a beat."
   }
 
-  if position.missing.is_empty() { goal(position) } else { app.ride().advice }
+  if position.missing.is_empty() {
+    goal(position)
+  } else if position.gearbox.levers == app.ride().levers {
+    app.ride().advice
+  } else {
+    "She has {position.missing.size.with_noun("plume", "plumes")} still to find."
+  }
 }
 
 fn goal(position: Game) -> Text {
