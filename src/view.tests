@@ -454,3 +454,16 @@ test "while plumes are missing, the advice is given just if the gears are as the
     }
   }
 }
+
+// The u's that these words ask for: one, unless they say how many times to press it.
+fn undo_keys(shown: Str) -> Text {
+  (_, some(rest)) = shown.cut_text("Press u ") else panic("{shown}")
+  (count, after) = rest.cut_text(" times")
+  "u".repeat(if after is none { 1 } else { count.to_int() else panic("{shown}") })
+}
+
+test "doing as a hint says gets back from a ride that was lost long ago" {
+  waits = " ".repeat(14)
+  undos = undo_keys(words_after("{waits}h"))
+  expect words_after("{waits}h{undos}h").contains("you can still win")
+}
