@@ -1,6 +1,7 @@
 // A Session runs the view with no terminal.
 import extra/tui { Frame }
 import ./game { Game }
+import ./hint
 import ./sketch
 
 fn frame_of(edit session: ui.Session, edit app: App) -> Frame {
@@ -466,4 +467,30 @@ test "doing as a hint says gets back from a ride that was lost long ago" {
   waits = " ".repeat(14)
   undos = undo_keys(words_after("{waits}h"))
   expect words_after("{waits}h{undos}h").contains("you can still win")
+}
+
+// hint.tests checks this answer at every position of every ride.
+fn can_win(position: Game) -> Bool {
+  position.outcome() is :won or hint.find([], position) is not none
+}
+
+test "wherever she strays, the presses that a hint asks for go back just far enough to win" (
+  index: rides.RideIndex,
+  followed: u8,
+  choices: [u8; 8],
+) {
+  set_time_limit(120s)
+  var app = App.new(), session = ui.Session.new((40, 14))
+  route = winning_keys[index]
+  strays = choices.map(choice => "{"wasd \r".char_list()[choice % 6]}").join("")
+  frame = press(edit session, edit app, "{index + 1}{route[..followed % route.size]}{strays}h")
+  check_readouts(frame, app)
+  if can_win(app.game) { return }
+
+  for key in undo_keys(unwrapped(frame.text())).chars {
+    expect not can_win(app.game)
+    _ = press(edit session, edit app, "{key}")
+  }
+
+  expect can_win(app.game)
 }
