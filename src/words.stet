@@ -72,8 +72,8 @@ fn pulled_text(position: Game, index: Size) -> Text {
 fn hint_text(advice: Hint) -> Text {
   match advice {
     :play(move) => "you can still win. {move_text(move)}."
-    :undo(count) =>
-      "there's no winning from here. Press u to take back {count.with_noun("move", "moves")}."
+    :undo(1) => "there's no winning from here. Press u to take back 1 move."
+    :undo(count) => "there's no winning from here. Press u {count} times, to go back {count} moves."
   }
 }
 
