@@ -433,9 +433,10 @@ test "advice about a lever isn't repeated once the lever has moved" {
 
 // Each ride's advice is written for the gears that it starts with.
 test "while plumes are missing, the advice is given just if the gears are as they started" (
+  index: rides.RideIndex,
   choices: [u8; 6],
 ) {
-  index = each(0..ride_count)
+  set_time_limit(120s)
   ride = rides.all[index]
   strays = choices.map(choice => "wasd \ru".char_list()[choice % 7])
   route = winning_keys[index]
