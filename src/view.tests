@@ -495,3 +495,7 @@ test "wherever she strays, the presses that a hint asks for go back just far eno
 
   expect can_win(app.game)
 }
+
+test "Backspace takes back a move on a terminal that sends it as Ctrl-H" {
+  expect screen_after("sd\x08") == screen_after("s")
+}
