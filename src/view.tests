@@ -499,3 +499,21 @@ test "wherever she strays, the presses that a hint asks for go back just far eno
 test "Backspace takes back a move on a terminal that sends it as Ctrl-H" {
   expect screen_after("sd\x08") == screen_after("s")
 }
+
+test "each named key works in each form that terminals send it in" {
+  (sent, plain) = each(
+    ("\x1b[A", "w"),
+    ("\x1bOA", "w"),
+    ("\x1b[B", "s"),
+    ("\x1bOB", "s"),
+    ("\x1b[C", "d"),
+    ("\x1bOC", "d"),
+    ("\x1b[D", "a"),
+    ("\x1bOD", "a"),
+    ("\x1bOM", "\r"),
+    ("\x7f", "u"),
+    ("\x08", "u"),
+  )
+  expect screen_after("sd{sent}") == screen_after("sd{plain}")
+  expect screen_after("sd{sent}") != screen_after("sd")
+}
