@@ -69,12 +69,17 @@ fn handle_keys(edit app: App) {
   if ui.is_pressed(:right) or is_typed('d') { app.play(:step(:forward)) }
   if is_typed(' ') { app.play(:wait) }
   if ui.is_pressed(:enter) { app.play(:pull) }
-  if is_typed('u') or ui.is_pressed(:backspace) { app.undo() }
+  if is_typed('u') or is_backspace_pressed() { app.undo() }
   if is_typed('h') { app.ask_for_hint() }
   if is_typed('r') { app.board(app.ride_index) }
 }
 
 fn is_typed(char: Char) -> Bool { ui.is_pressed(:char(char)) }
+
+// Some terminals send Backspace as Ctrl-H.
+fn is_backspace_pressed() -> Bool {
+  ui.is_pressed(:backspace) or ui.is_pressed(:char('h'), mods: :ctrl)
+}
 
 fn side_panel(app: App, panel: Panel) {
   ui.column(width: :fixed(strip.width), height: :fill, () => {
