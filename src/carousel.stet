@@ -32,12 +32,23 @@ pub fn Carousel.tile_at(self, spot: Spot) -> Tile {
 }
 
 pub fn Carousel.has(self, tile: Tile) -> Bool {
-  claim every spot: Spot {
-    if @tile_at(spot) == tile { result }
+  claim result == any spot: Spot { is_at(self, tile, spot) }
+
+  for ring, tiles in @tiles.value {
+    invariant every seen: Spot {
+      if seen.ring < ring { @tile_at(seen) != tile }
+    }
+
+    if tiles.find(tile) is some(place) {
+      prove is_at(self, tile, Spot { ring, place }.shifted(@offsets[ring]))
+      return true
+    }
   }
 
-  @tiles.value.any(ring => ring.has(tile))
+  false
 }
+
+spec fn is_at(rings: Carousel, tile: Tile, spot: Spot) -> Bool { rings.tile_at(spot) == tile }
 
 pub fn Carousel.turn(edit self, amounts: Amounts) {
   claim is_turned(old self, self, amounts)
