@@ -32,13 +32,19 @@ pub fn App.new() -> App {
 pub fn App.ride(self) -> read Ride { rides.all[@ride_index] }
 
 pub fn App.board(edit self, index: RideIndex) {
-  claim @history.is_empty() and @has_won == old @has_won
+  claim @ride_index == index and @history.is_empty() and @has_won == old @has_won
   claim @notice is not :hinted(_)
 
   self = App { ride_index: index, game: rides.all[index].start(), has_won: @has_won }
 }
 
 pub fn App.play(edit self, move: Move) {
+  // The rules are asked about this move and no other, and they alone can refuse it.
+  claim Game.play.calls.size == 1
+  claim before Game.play(position, played) { position == old @game and played == move }
+  claim (@notice is :refused(_)) != (Game.play returned none)
+  claim @ride_index == old @ride_index
+
   // A refused move leaves nothing to take back, and any other leaves the position before it.
   claim if @notice is :refused(_) {
     @game == old @game and @history == old @history
@@ -83,7 +89,7 @@ pub fn App.undo(edit self) {
     @history + [@game] == old @history and @notice is not :hinted(_)
   }
 
-  claim @has_won == old @has_won
+  claim @has_won == old @has_won and @ride_index == old @ride_index
 
   @game = @history.pop() else return
   @notice = :nothing
