@@ -9,7 +9,20 @@ SPEC.md is a brief, so these are our readings of it.
   pole to the place beyond it, and from a bench she leaps gaps.
 - **Which figures step?** Only the ostrich. The horses are still bolted down.
 - **When do gears contradict each other?** When two engaged gears ask different amounts of one ring.
-  Two that ask the same amount may run together.
+  Two that ask the same amount may run together. Ride 7's advice says so, but no ride has two
+  that can agree.
+- **Should she pass horses that run backward by meeting them head on?** She does, since "ahead" is
+  always forward. Every win of rides 3, 5, 6 and 7 is like that. Counting in the horses' direction
+  would need new rides.
+- **Should a restart be undoable?** It isn't. A stray r or digit, even on the help screen, drops the
+  ride's moves, and q drops the stars, all without asking. Undo could go back over a restart, and
+  stars could be saved.
+- **What should a screen under 40 by 14 show?** It's cut off with no warning, so at 80 by 10 the
+  horses' ring is missing. It could ask for a larger window.
+- **Should a short screen say what every lever does?** At 40 by 14 on ride 7 she has to stand on each
+  to find out. A key could show the list.
+- **Should capitals work as keys?** They don't, so with Caps Lock on, w, a, s, d, u, r, h and q do
+  nothing.
 
 ## Rules that must always hold
 1. After each step, every ring turns by the whole number of places that the engaged gears give it,
@@ -25,8 +38,7 @@ SPEC.md is a brief, so these are our readings of it.
 - Each ring has 16 places. Rings are numbered from 1 at the hub.
 - Pulling a lever takes a beat, and that beat already turns by the new gears.
 - Releasing a gear is refused too, if that would set two others against each other.
-- "Ahead" is always the forward direction, even when the horses run backward. Drawing level isn't
-  passing, and only the last turn counts, not the step before it.
+- Drawing level isn't passing, and only the last turn counts, not the step before it.
 - The tune is silent and moves only when she does, so there's no hurry.
 - Undo has no limit, and works after the tune has ended. Choosing a ride starts it afresh.
 - All rides are open from the start. A ride's star lasts until the program ends, as nothing is saved.

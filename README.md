@@ -42,25 +42,27 @@ that's the way the arrows point.
   lands on the first footing, and is refused only if a horse, the hub, the rim or a gap that she
   can't leap comes first. She never jumps a horse.
 - She's never in a gap, a pole or a horse, and a move that's refused changes nothing in the ride.
-- Every plume on the carousel starts out missing, and she gathers just those that she lands on. She
-  wins if, and only if, none is missing and the last beat's turn carries her past the lead horse
-  from a ring beside his.
+- The plumes that start out missing are just those on the carousel, and she gathers just those that
+  she lands on. She wins if, and only if, none is missing and the last beat's turn carries her past
+  the lead horse from a ring beside his. "Past" means forward, even when the horses run backward.
 - Once she has every plume, waiting out the tune wins from a gold place, and from no other. The gold
   rides on its ring until a lever is pulled. Drawing it is only tested.
 - Undo brings back the position before the latest move, and asking for a hint changes nothing in the
   ride. A move earns a star just when it wins, and undoing or changing rides takes none away.
+- A hint is cleared as soon as the position changes, and isn't searched for again while it shows.
 
 ## What's only tested
-- Reading each ride's plan. The proofs start from the carousel that was read.
+- Starting the chosen ride from its plan. The proofs start from the carousel that was read.
 - That every ride can be won, and that those with levers need them.
 - That a hint begins a win with the fewest steps and pulls. The search is compared with a plain one
   at every position that can be reached on all seven rides, and on small random rides. How far a
-  hint says to go back is compared on small rides alone.
+  hint says to go back is checked after random moves, on both.
 - The map and the wheel. At 80 by 24, each place's mark and its gold are compared with a plain
   sketch after every move of a win on each ride, and after random moves off those routes.
 - That a small terminal loses nothing that she plays by. Each ride's start, two jams, a win, a loss
   and a hint are drawn at every size from 40 by 14 to 82 by 26. The rows that the panel is given are
   proved to fit, but not that each part keeps to its rows.
+- That the game keeps up with a key that's held down, on the last ride.
 - The keys, the wording and the rest of the screen.
 
 Indexes and arithmetic that aren't proved safe are checked at run time.
