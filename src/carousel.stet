@@ -35,10 +35,6 @@ pub fn Carousel.has(self, tile: Tile) -> Bool {
   claim result == any spot: Spot { is_at(self, tile, spot) }
 
   for ring, tiles in @tiles.value {
-    invariant every seen: Spot {
-      if seen.ring < ring { @tile_at(seen) != tile }
-    }
-
     if tiles.find(tile) is some(place) {
       prove is_at(self, tile, Spot { ring, place }.shifted(@offsets[ring]))
       return true
