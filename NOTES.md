@@ -1,26 +1,10 @@
 # Notes
 
 ## Open questions
-SPEC.md is a brief, so these are our readings of it.
-- **What counts as passing the lead horse?** On the tune's last beat she rides a ring beside his,
-  level with him or behind him, and that beat's turn carries her ahead of him. Passing him earlier
-  does no harm and wins nothing.
-- **What do gaps, benches and poles do?** She can't stand in a gap or on a pole. She swings round a
-  pole to the place beyond it, and from a bench she leaps gaps.
-- **Which figures step?** Only the ostrich. The horses are still bolted down.
-- **When do gears contradict each other?** When two engaged gears ask different amounts of one ring.
-  Two that ask the same amount may run together. Ride 7's advice says so, but no ride has two
-  that can agree.
-- **Should she pass horses that run backward by meeting them head on?** She does, since "ahead" is
-  always forward. Every win of rides 3, 5, 6 and 7 is like that. Counting in the horses' direction
-  would need new rides.
 - **Should a restart be undoable?** It isn't. A stray r or digit, even on the help screen, drops the
-  ride's moves, and q drops the stars, all without asking. Undo could go back over a restart, and
-  stars could be saved.
+  ride's moves without asking.
 - **What should a screen under 40 by 14 show?** It's cut off with no warning, so at 80 by 10 the
   horses' ring is missing. It could ask for a larger window.
-- **Should a short screen say what every lever does?** At 40 by 14 on ride 7 she has to stand on each
-  to find out. A key could show the list.
 - **Should capitals work as keys?** They don't, so with Caps Lock on, w, a, s, d, u, r, h and q do
   nothing.
 
@@ -36,12 +20,22 @@ SPEC.md is a brief, so these are our readings of it.
 
 ## Other rules
 - Each ring has 16 places. Rings are numbered from 1 at the hub.
+- She passes the lead horse if, on the tune's last beat, she rides a ring beside his, level with him
+  or behind him, and that beat's turn carries her ahead of him. Passing him earlier does no harm and
+  wins nothing.
+- "Ahead" is always forward, so meeting backward-running horses head on is passing.
+- She can't stand in a gap or on a pole. She swings round a pole to the place beyond it, and from a
+  bench she leaps gaps.
+- Only the ostrich steps. The horses are bolted down.
+- Two engaged gears contradict each other when they ask different amounts of one ring. Two that ask
+  the same amount may run together, though no ride has such a pair.
 - Pulling a lever takes a beat, and that beat already turns by the new gears.
 - Releasing a gear is refused too, if that would set two others against each other.
 - Drawing level isn't passing, and only the last turn counts, not the step before it.
 - The tune is silent and moves only when she does, so there's no hurry.
 - Undo has no limit, and works after the tune has ended. Choosing a ride starts it afresh.
 - All rides are open from the start. A ride's star lasts until the program ends, as nothing is saved.
+- q quits at once, without asking.
 - A ride's opening advice is shown only while its levers stand as they did at the start.
 - A hint is the first move of a win that takes the fewest steps and pulls.
 - Under 80 by 24 the wheel is left out, and the unrolled map remains.
@@ -50,5 +44,5 @@ SPEC.md is a brief, so these are our readings of it.
   On anything smaller, what doesn't fit is cut off.
 - A short screen may leave out the legend, the map's heading, the tune's notes, the stars and the
   ride's number. Under 18 rows the levers may share a row, and then a lever says what it does only
-  when she stands on it.
+  when she stands on it. No key lists them.
 - Under 60 by 23 the poster gives the rules in short.
