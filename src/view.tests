@@ -517,3 +517,40 @@ test "each named key works in each form that terminals send it in" {
   expect screen_after("sd{sent}") == screen_after("sd{plain}")
   expect screen_after("sd{sent}") != screen_after("sd")
 }
+
+// The number of the ring that the map shows her on, on an 80 by 24 screen.
+fn ring_after(keys: Str) -> Int {
+  var app = App.new(), session = ui.Session.new((80, 24))
+  map = sketch.cut_out(press(edit session, edit app, keys), (44, 4), (36, 7))
+  1 + (map.find_where(row => row.contains("@")) else panic("she isn't on the map"))
+}
+
+fn check_shows(keys: Str, phrases: [Str]) {
+  shown = words_after(keys)
+  for phrase in phrases { expect shown.contains(phrase) }
+}
+
+test "u takes back a restart, and a second r adds nothing to take back" {
+  check_shows("1sss", ["Plumes § ○", "11 left"])
+  check_shows("1sssr", ["Plumes ○ ○", "14 left", "Back to the start. Press u to undo that."])
+
+  undo = each("u", "\x7f")
+  check_shows("1sssrr{undo}", ["Plumes § ○", "11 left"])
+  expect ring_after("1sss") == 4 and ring_after("1sssrr{undo}") == 4
+  check_shows("1sssrr{undo}{undo}", ["12 left"])
+}
+
+test "u goes back through every restart, and the moves that led to each" {
+  var keys = "1sssr r"
+  for beats in [13, 14, 11, 12, 13, 14] {
+    keys.add("u")
+    check_shows(keys, ["{beats} left"])
+  }
+
+  expect screen_after("{keys}u") == screen_after(keys)
+}
+
+test "r does nothing until a beat has been played" {
+  keys = each("1", "1w", "1h", "1su", "1sr")
+  expect screen_after("{keys}r") == screen_after(keys)
+}
