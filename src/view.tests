@@ -1,6 +1,7 @@
 // A Session runs the view with no terminal.
+import random
 import extra/tui { Frame }
-import ./game { Game }
+import ./game { Game, Move }
 import ./hint
 import ./sketch
 
@@ -553,4 +554,51 @@ test "u goes back through every restart, and the moves that led to each" {
 test "r does nothing until a beat has been played" {
   keys = each("1", "1w", "1h", "1su", "1sr")
   expect screen_after("{keys}r") == screen_after(keys)
+}
+
+// A plain model of a ride: each position that undo can go back to, and last the one on screen.
+type Trail = List<Game>
+
+table move_for(key: Char) -> Move? {
+  'w'  => :step(:inward)
+  's'  => :step(:outward)
+  'a'  => :step(:backward)
+  'd'  => :step(:forward)
+  ' '  => :wait
+  '\r' => :pull
+  else => none
+}
+
+fn latest(trail: Trail) -> Game { trail[trail.size - 1] }
+
+fn follow(edit trail: Trail, key: Char) {
+  var position = latest(trail)
+  if move_for(key) is some(move) and position.play(move) is none { trail.push(position) }
+  if key == 'r' and latest(trail) != trail[0] { trail.push(trail[0]) }
+  if key == 'u' and trail.size > 1 { _ = trail.pop() }
+}
+
+// Generated bytes lean toward 0, and would seldom choose the later keys.
+fn random_keys(edit rng: random.Rng, keys: Str, count: Size) -> Text {
+  choices = keys.char_list()
+  List.filled_by(count, _ => "{choices[rng.below(choices.size)]}").join("")
+}
+
+test "whatever is pressed, u goes back through every position that it hasn't taken back already" (
+  index: rides.RideIndex,
+  seed: u64,
+) {
+  var app = App.new(), session = ui.Session.new((40, 14)), rng = random.new(seed)
+  var trail: Trail = [rides.all[index].start()]
+  session.send_keys("{index + 1}")
+
+  route = winning_keys[index]
+  typed = route[..rng.below(route.size + 1)] + random_keys(edit rng, "wasd \rurr", 20)
+  for key in (typed + "u".repeat(typed.size)).chars {
+    session.send_keys("{key}")
+    frame = frame_of(edit session, edit app)
+    follow(edit trail, key)
+    expect app.game == latest(trail)
+    check_readouts(frame, app)
+  }
 }
