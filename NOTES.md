@@ -1,7 +1,7 @@
 # Notes
 
 ## Open questions
-- **Should a restart be undoable?** It isn't. A stray r or digit, even on the help screen, drops the
+- **Should a digit start its ride afresh?** It does. A stray one, even on the help screen, drops the
   ride's moves without asking.
 - **What should a screen under 40 by 14 show?** It's cut off with no warning, so at 80 by 10 the
   horses' ring is missing. It could ask for a larger window.
@@ -34,6 +34,10 @@
 - Drawing level isn't passing, and only the last turn counts, not the step before it.
 - The tune is silent and moves only when she does, so there's no hurry.
 - Undo has no limit, and works after the tune has ended. Choosing a ride starts it afresh.
+- r starts the ride on screen again, and says "Back to the start. Press u to undo that." If no beat
+  has been played, it does nothing.
+- Undo takes back a restart as it does a move, and then the moves that led there, for any number of
+  restarts.
 - All rides are open from the start. A ride's star lasts until the program ends, as nothing is saved.
 - q quits at once, without asking.
 - A ride's opening advice is shown only while its levers stand as they did at the start.

@@ -10,12 +10,18 @@ const frames_per_turn = 12
 const frames_per_cheer = 60
 
 // What came of the latest key.
-pub type Notice = nothing | refused(Refusal) | gathered(Plume) | pulled(Size) | hinted(Hint)
+pub type Notice =
+  | nothing
+  | refused(Refusal)
+  | gathered(Plume)
+  | pulled(Size)
+  | hinted(Hint)
+  | restarted
 
 pub type App {
   pub readonly ride_index: RideIndex,
   pub readonly game: Game,
-  // The position before each move so far, oldest first.
+  // The position before each move and each restart so far, oldest first.
   history: List<Game> = [],
   pub readonly notice: Notice = :nothing,
   // The frames until the latest turn has been shown.
@@ -80,6 +86,23 @@ pub fn App.play(edit self, move: Move) {
     @has_won[@ride_index] = true
     @cheer_frames_left = frames_per_cheer
   }
+}
+
+pub fn App.restart(edit self) {
+  // Like a move, a restart leaves the position before it for undo to bring back.
+  claim if old @game.beats_left == @ride().tune.size {
+    self == old self
+  } else {
+    @game == @ride().start() and @history == old @history + [old @game] and @notice == :restarted
+  }
+
+  claim @has_won == old @has_won and @ride_index == old @ride_index
+
+  start = @ride().start()
+  if @game.beats_left == start.beats_left { return }
+  @history.push(replace(edit @game, start))
+  @notice = :restarted
+  (@frames_left, @cheer_frames_left) = (0, 0)
 }
 
 pub fn App.undo(edit self) {

@@ -71,7 +71,7 @@ fn handle_keys(edit app: App) {
   if ui.is_pressed(:enter) { app.play(:pull) }
   if is_typed('u') or is_backspace_pressed() { app.undo() }
   if is_typed('h') { app.ask_for_hint() }
-  if is_typed('r') { app.board(app.ride_index) }
+  if is_typed('r') { app.restart() }
 }
 
 fn is_typed(char: Char) -> Bool { ui.is_pressed(:char(char)) }

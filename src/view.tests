@@ -43,7 +43,8 @@ test "the arrows and w, a, s and d make the same steps" {
 test "u takes back a move, and r all of them" {
   expect screen_after("sdu") == screen_after("s")
   expect screen_after("sduuu") == screen_after("")
-  expect screen_after("2s r") == screen_after("2")
+  expect words_after("2s r")
+    == words_after("2").replace(rides.all[1].advice, "Back to the start. Press u to undo that.")
 }
 
 test "a number boards that ride" { expect screen_after("s7").contains("7. The Grand Gallop") }

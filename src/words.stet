@@ -13,6 +13,7 @@ pub fn message(app: App) -> Text {
     _ if app.game.outcome() is not :playing => ending(app)
     :gathered(plume) => "She tucks in her {plume.name} plume. {goal(app.game)}"
     :pulled(lever) => pulled_text(app.game, lever)
+    :restarted => "Back to the start. Press u to undo that."
     :nothing => situation(app)
   }
 }
