@@ -557,6 +557,54 @@ test "r does nothing until a beat has been played" {
   expect screen_after("{keys}r") == screen_after(keys)
 }
 
+test "a digit shows its ride as it was left, and closes the help" {
+  var keys = "5ddddss\r"
+  check_shows(keys, ["5. Crossed Teeth", "13 left", "A ○ off"])
+  keys.add("?2")
+  check_shows(keys, ["2. Brass Poles", "16 left"])
+  expect screen_after("{keys}u") == screen_after(keys)
+  keys.add("ua")
+  check_shows(keys, ["2. Brass Poles", "15 left"])
+  for _ in 0..2 {
+    keys.add("5")
+    check_shows(keys, ["5. Crossed Teeth", "13 left", "A ○ off"])
+  }
+
+  check_shows("{keys}u", ["5. Crossed Teeth", "14 left", "A ● on"])
+  check_shows("{keys}ur2", ["2. Brass Poles", "15 left"])
+}
+
+test "a lost ride is kept, and its hint counts from the latest restart" {
+  lost = "1sr{" ".repeat(14)}"
+  check_shows(lost, ["The tune is over"])
+  expect screen_after("{lost}ru") == screen_after(lost)
+  check_shows("{lost}ruh", ["Press u 13 times"])
+  check_shows("{lost}ruh2", [rides.all[1].advice])
+  expect screen_after("{lost}ruh2") == screen_after("2")
+  check_shows("{lost}ruh21{"u".repeat(13)}h", ["13 left", "you can still win"])
+}
+
+test "a won ride is kept, and so is its star" {
+  won = "1{winning_keys[0]}"
+  for keys in ["", "21", "21ru"] {
+    check_shows(won + keys, ["the ostrich overtakes!", " 0 left", "★☆☆☆☆☆☆"])
+  }
+
+  check_shows("{won}2", ["16 left", "★☆☆☆☆☆☆"])
+  check_shows("{won}21r", ["14 left", "★☆☆☆☆☆☆"])
+}
+
+test "a ride keeps its message through its own digit, or a visit to another ride" {
+  keys = each("1ss", "1sssh", "1sr", "1w")
+  expect screen_after(keys + each("1", "?1", "2a1")) == screen_after(keys)
+}
+
+test "one ride's glide and confetti aren't drawn on another" {
+  var app = App.new(), session = ui.Session.new((80, 24))
+  session.send_keys("1{winning_keys[0]}2")
+  expect render(edit session, edit app) == screen_after("2") and session.next_timeout() is none
+}
+
 // A plain model of a ride: each position that undo can go back to, and last the one on screen.
 type Trail = List<Game>
 
