@@ -601,8 +601,9 @@ test "a ride keeps its message through its own digit, or a visit to another ride
 
 test "one ride's glide and confetti aren't drawn on another" {
   var app = App.new(), session = ui.Session.new((80, 24))
-  session.send_keys("1{winning_keys[0]}2")
-  expect render(edit session, edit app) == screen_after("2") and session.next_timeout() is none
+  keys = "1{winning_keys[0]}2"
+  session.send_keys(keys)
+  expect render(edit session, edit app) == screen_after(keys) and session.next_timeout() is none
 }
 
 // A plain model of a ride: each position that undo can go back to, and last the one on screen.
@@ -633,21 +634,25 @@ fn random_keys(edit rng: random.Rng, keys: Str, count: Size) -> Text {
   List.filled_by(count, _ => "{choices[rng.below(choices.size)]}").join("")
 }
 
-test "whatever is pressed, u goes back through every position that it hasn't taken back already" (
-  index: rides.RideIndex,
+test "whatever is pressed, each ride keeps every position that u hasn't taken back" (
+  first: rides.RideIndex,
   seed: u64,
 ) {
-  var app = App.new(), session = ui.Session.new((40, 14)), rng = random.new(seed)
-  var trail: Trail = [rides.all[index].start()]
-  session.send_keys("{index + 1}")
+  var rng = random.new(seed)
+  route = winning_keys[first]
+  second = rng.below(ride_count)
+  typed = route[..rng.below(route.size + 1)]
+    + random_keys(edit rng, "wasd \rurr{first + 1}{second + 1}", 24)
+  undos = "u".repeat(typed.size)
 
-  route = winning_keys[index]
-  typed = route[..rng.below(route.size + 1)] + random_keys(edit rng, "wasd \rurr", 20)
-  for key in (typed + "u".repeat(typed.size)).chars {
+  var app = App.new(), session = ui.Session.new((40, 14))
+  var trails: List<Trail> = rides.all.map(ride => [ride.start()]), shown = 0
+  for key in "{first + 1}{typed}{second + 1}{undos}{first + 1}{undos}".chars {
     session.send_keys("{key}")
     frame = frame_of(edit session, edit app)
-    follow(edit trail, key)
-    expect app.game == latest(trail)
+    if key.to_digit(10) is some(number) { shown = number - 1 }
+    follow(edit trails[shown], key)
+    expect app.ride_index == shown and app.game == latest(trails[shown])
     check_readouts(frame, app)
   }
 }
