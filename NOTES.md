@@ -1,8 +1,6 @@
 # Notes
 
 ## Open questions
-- **Should a digit start its ride afresh?** It does. A stray one, even on the help screen, drops the
-  ride's moves without asking.
 - **What should a screen under 40 by 14 show?** It's cut off with no warning, so at 80 by 10 the
   horses' ring is missing. It could ask for a larger window.
 - **Should capitals work as keys?** They don't, so with Caps Lock on, w, a, s, d, u, r, h and q do
@@ -17,6 +15,10 @@
 4. I never end up in a gap, a pole or a horse, and a move that's refused costs me nothing.
 5. I win if, and only if, I have every plume and pass the lead horse on the tune's last beat.
 6. Every ride can be won, and a hint never leads me astray.
+7. Short of quitting, only undo ever discards a move that I made. What I do on one ride never changes
+   another.
+8. A hint on screen is for the position on screen, and the number of presses that it asks for is
+   exact.
 
 ## Other rules
 - Each ring has 16 places. Rings are numbered from 1 at the hub.
@@ -33,7 +35,10 @@
 - Releasing a gear is refused too, if that would set two others against each other.
 - Drawing level isn't passing, and only the last turn counts, not the step before it.
 - The tune is silent and moves only when she does, so there's no hurry.
-- Undo has no limit, and works after the tune has ended. Choosing a ride starts it afresh.
+- Undo has no limit, and works after the tune has ended. It never changes which ride is shown.
+- Each ride keeps its own position, moves and message until the program ends, so a hint that was
+  showing is there when I come back. A digit shows that ride as I left it, whether under way, won or
+  lost, and closes the help.
 - r starts the ride on screen again, and says "Back to the start. Press u to undo that." If no beat
   has been played, it does nothing.
 - Undo takes back a restart as it does a move, and then the moves that led there, for any number of

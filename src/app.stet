@@ -1,5 +1,6 @@
-// The ride that's being played, and what the player can do with it. This module knows nothing about
-// the screen.
+// Where each ride stands, and what the player can do with the one that's shown. This module knows
+// nothing about the screen.
+import arrays
 import ./carousel { Plume }
 import ./game { Game, Move, Refusal }
 import ./hint { Hint }
@@ -18,71 +19,117 @@ pub type Notice =
   | hinted(Hint)
   | restarted
 
-pub type App {
-  pub readonly ride_index: RideIndex,
-  pub readonly game: Game,
+// How far the player has got on one ride.
+type Progress {
+  game: Game,
   // The position before each move and each restart so far, oldest first.
   history: List<Game> = [],
-  pub readonly notice: Notice = :nothing,
+  notice: Notice = :nothing,
+}
+
+pub type App {
+  // The ride that's on screen.
+  pub readonly ride_index: RideIndex,
+  progress: [Progress; ride_count],
   // The frames until the latest turn has been shown.
   frames_left: Size = 0,
   cheer_frames_left: Size = 0,
   pub is_poster_up: Bool = false,
   pub readonly has_won: [Bool; ride_count] = [false; ride_count],
 }
+  // What's done on one ride never changes another.
+  claim every method {
+    every index: RideIndex {
+      if index != old @ride_index { @progress[index] == (old @progress)[index] }
+    }
+  }
+  // Only undo ever discards a move.
+  claim every method except [undo] {
+    every index: RideIndex { loses_nothing((old @progress)[index], @progress[index]) }
+  }
+  // A hint never outlasts the position that it was for, or the moves that it counted.
+  claim every method {
+    every index: RideIndex {
+      if @progress[index].notice is :hinted(_) {
+        is_unmoved((old @progress)[index], @progress[index])
+      }
+    }
+  }
+
+spec fn is_unmoved(before: Progress, after: Progress) -> Bool {
+  after.game == before.game and after.history == before.history
+}
+
+spec fn loses_nothing(before: Progress, after: Progress) -> Bool {
+  is_unmoved(before, after) or after.history == before.history + [before.game]
+}
 
 pub fn App.new() -> App {
-  App { ride_index: 0, game: rides.all[0].start(), is_poster_up: true }
+  progress = arrays.map(rides.all, ride => Progress { game: ride.start() })
+  App { ride_index: 0, progress, is_poster_up: true }
 }
 
 pub fn App.ride(self) -> read Ride { rides.all[@ride_index] }
 
-pub fn App.board(edit self, index: RideIndex) {
-  claim @ride_index == index and @history.is_empty() and @has_won == old @has_won
-  claim @notice is not :hinted(_)
+pub fn App.game(self) -> read Game { @progress[@ride_index].game }
 
-  self = App { ride_index: index, game: rides.all[index].start(), has_won: @has_won }
+pub fn App.notice(self) -> Notice { @progress[@ride_index].notice }
+
+fn App.history(self) -> [Game] { @progress[@ride_index].history }
+
+// Shows a ride as it was left.
+pub fn App.board(edit self, index: RideIndex) {
+  claim @ride_index == index and not @is_poster_up
+  claim @progress == old @progress and @has_won == old @has_won
+
+  if index != @ride_index { @stop_animating() }
+  @ride_index = index
+  @is_poster_up = false
 }
 
 pub fn App.play(edit self, move: Move) {
   // The rules are asked about this move and no other, and they alone can refuse it.
   claim Game.play.calls.size == 1
-  claim before Game.play(position, played) { position == old @game and played == move }
-  claim (@notice is :refused(_)) != (Game.play returned none)
+  claim before Game.play(position, played) { position == old @game() and played == move }
+  claim (@notice() is :refused(_)) != (Game.play returned none)
   claim @ride_index == old @ride_index
 
   // A refused move leaves nothing to take back, and any other leaves the position before it.
-  claim if @notice is :refused(_) {
-    @game == old @game and @history == old @history
+  claim if @notice() is :refused(_) {
+    @game() == old @game() and @history() == old @history()
   } else {
-    @game.beats_left == old @game.beats_left - 1 and @history == old @history + [old @game]
+    @game().beats_left == old @game().beats_left - 1
+      and @history() == old @history() + [old @game()]
   }
 
   // A hint never outlasts the position that it was for.
-  claim @notice is not :hinted(_)
+  claim @notice() is not :hinted(_)
 
   // A star is earned by winning its ride, and is never lost.
   claim every index: RideIndex {
     @has_won[index]
       == ((old @has_won)[index]
-        or (index == @ride_index and old @game.outcome() == :playing and @game.outcome() == :won))
+        or (index == @ride_index
+          and old @game().outcome() == :playing
+          and @game().outcome() == :won))
   }
 
-  before = @game
-  if @game.play(move) is some(refusal) {
-    @notice = :refused(refusal)
+  edit current = @progress[@ride_index]
+  before = current.game
+  if current.game.play(move) is some(refusal) {
+    current.notice = :refused(refusal)
     return
   }
 
-  @notice = match @game.carousel.tile_at(@game.ostrich) {
+  current.notice = match current.game.carousel.tile_at(current.game.ostrich) {
     :plume(plume) if before.missing.has(plume) => :gathered(plume)
     :lever(lever) if move is :pull => :pulled(lever)
     else => :nothing
   }
 
-  @history.push(before)
+  current.history.push(before)
   @frames_left = frames_per_turn
-  if @game.outcome() is :won {
+  if @game().outcome() is :won {
     @has_won[@ride_index] = true
     @cheer_frames_left = frames_per_cheer
   }
@@ -90,46 +137,54 @@ pub fn App.play(edit self, move: Move) {
 
 pub fn App.restart(edit self) {
   // Like a move, a restart leaves the position before it for undo to bring back.
-  claim if old @game.beats_left == @ride().tune.size {
+  claim if old @game().beats_left == @ride().tune.size {
     self == old self
   } else {
-    @game == @ride().start() and @history == old @history + [old @game] and @notice == :restarted
+    @game() == @ride().start()
+      and @history() == old @history() + [old @game()]
+      and @notice() == :restarted
   }
 
   claim @has_won == old @has_won and @ride_index == old @ride_index
 
   start = @ride().start()
-  if @game.beats_left == start.beats_left { return }
-  @history.push(replace(edit @game, start))
-  @notice = :restarted
-  (@frames_left, @cheer_frames_left) = (0, 0)
+  edit current = @progress[@ride_index]
+  if current.game.beats_left == start.beats_left { return }
+  current.history.push(replace(edit current.game, start))
+  current.notice = :restarted
+  @stop_animating()
 }
 
 pub fn App.undo(edit self) {
-  claim if (old @history).is_empty() {
+  claim if (old @history()).is_empty() {
     self == old self
   } else {
-    @history + [@game] == old @history and @notice is not :hinted(_)
+    @history() + [@game()] == old @history() and @notice() is not :hinted(_)
   }
 
   claim @has_won == old @has_won and @ride_index == old @ride_index
 
-  @game = @history.pop() else return
-  @notice = :nothing
-  (@frames_left, @cheer_frames_left) = (0, 0)
+  edit current = @progress[@ride_index]
+  current.game = current.history.pop() else return
+  current.notice = :nothing
+  @stop_animating()
 }
 
 pub fn App.ask_for_hint(edit self) {
-  claim self == App { ..old self, notice: @notice }
+  claim self == App { ..old self, progress: @progress }
+  claim @game() == old @game() and @history() == old @history()
 
   // A search takes longer than a held key takes to repeat, so a hint that's showing just stays.
-  claim if old @notice is :hinted(_) { hint.find never called and self == old self }
+  claim if old @notice() is :hinted(_) { hint.find never called and self == old self }
 
-  if @game.outcome() is :won or @notice is :hinted(_) { return }
-  @notice = :hinted(hint.find(@history, @game) else panic("every ride can be won from its start"))
+  if @game().outcome() is :won or @notice() is :hinted(_) { return }
+  found = hint.find(@history(), @game()) else panic("every ride can be won from its start")
+  @progress[@ride_index].notice = :hinted(found)
 }
 
 pub fn App.is_animating(self) -> Bool { @frames_left > 0 or @cheer_frames_left > 0 }
+
+fn App.stop_animating(edit self) { (@frames_left, @cheer_frames_left) = (0, 0) }
 
 pub fn App.next_frame(edit self) {
   if @frames_left > 0 {
@@ -144,7 +199,7 @@ pub fn App.scene(self) -> Scene {
   share = F64(@frames_left) / F64(frames_per_turn)
   is_cheering = @frames_left == 0 and @cheer_frames_left > 0
   Scene {
-    game: @game,
+    game: @game(),
     remaining: share * share * (3.0 - 2.0 * share),
     cheer: if is_cheering { 1.0 - F64(@cheer_frames_left) / F64(frames_per_cheer) } else { none },
   }

@@ -50,7 +50,7 @@ fn show_ride(edit app: App, is_shaded: Bool) {
         ui.canvas((edit frame) => wheel.draw(edit frame, app.scene(), is_shaded))
       }
 
-      side_panel(app, Panel.new(upper_rows, app.game.gearbox.levers.size))
+      side_panel(app, Panel.new(upper_rows, app.game().gearbox.levers.size))
     }))
 
     message_lines(app, layout.message_rows(columns, rows))
@@ -96,7 +96,7 @@ fn side_panel(app: App, panel: Panel) {
 
     if panel.has_spacing { ui.label("") }
     if panel.has_row_per_lever {
-      for index in 0..app.game.gearbox.levers.size { lever_line(app, index) }
+      for index in 0..app.game().gearbox.levers.size { lever_line(app, index) }
     } else {
       shared_lever_line(app)
     }
@@ -111,7 +111,7 @@ fn short_header(app: App) {
     ui.label(app.ride().name, style: look.golden)
     line(plume_marks(app))
     ui.spacer()
-    ui.label("{app.game.beats_left} left")
+    ui.label("{app.game().beats_left} left")
   })
 }
 
@@ -127,22 +127,22 @@ fn title_line(app: App) {
 // The notes that have been played are dimmed.
 fn tune_line(app: App) {
   notes = app.ride().tune.bytes.map(note => note_glyphs[note - '1'])
-  played = notes.size - app.game.beats_left
+  played = notes.size - app.game().beats_left
   ui.row(() => {
     line([
       Run { text: notes[..played].join(""), style: Style { color: :rgb(70, 64, 84), dim: true } },
       Run { text: notes[played..].join(""), style: Style { color: :rgb(240, 150, 180) } },
     ])
     ui.spacer()
-    ui.label("{app.game.beats_left} left")
+    ui.label("{app.game().beats_left} left")
   })
 }
 
 fn plume_marks(app: App) -> List<Run> {
   var runs = List<Run>()
   for plume in Plume.all {
-    if not app.game.carousel.has(:plume(plume)) { continue }
-    glyph = if app.game.missing.has(plume) { "○" } else { "§" }
+    if not app.game().carousel.has(:plume(plume)) { continue }
+    glyph = if app.game().missing.has(plume) { "○" } else { "§" }
     runs.push(Run { text: " {glyph}", style: look.tile_cell(:plume(plume)).style })
   }
 
@@ -151,7 +151,7 @@ fn plume_marks(app: App) -> List<Run> {
 
 // After a refusal, the two gears that disagree show what each of them asks.
 fn lever_line(app: App, index: Size) {
-  lever = app.game.gearbox.levers[index]
+  lever = app.game().gearbox.levers[index]
   state = if lever.is_engaged { "● on " } else { "○ off" }
   text = "{look.lever_name(index)} {state} {words.gear_text(lever.gear)}"
   if blamed_amount(app, index) is some(amount) {
@@ -169,7 +169,7 @@ fn lever_line(app: App, index: Size) {
 fn shared_lever_line(app: App) {
   ui.row(
     gap: 2,
-    () => for index, lever in app.game.gearbox.levers {
+    () => for index, lever in app.game().gearbox.levers {
       text = "{look.lever_name(index)} {if lever.is_engaged { "●" } else { "○" }}"
       if blamed_amount(app, index) is some(amount) {
         ui.label("{text} ✗ {words.signed(amount)}", style: look.alarmed)
@@ -182,7 +182,7 @@ fn shared_lever_line(app: App) {
 
 // What this lever's gear asked for, if it's one of two that have just refused a pull.
 fn blamed_amount(app: App, lever: Size) -> gears.Amount? {
-  :refused(:jammed(clash)) = app.notice else return none
+  :refused(:jammed(clash)) = app.notice() else return none
   [clash.first, clash.second].first_where(demand => demand.lever == lever)?.amount
 }
 
@@ -211,9 +211,9 @@ fn legend_line(entries: [(look.Cell, Str)]) {
 }
 
 fn message_lines(app: App, rows: Size) {
-  style = if app.game.outcome() is :won {
+  style = if app.game().outcome() is :won {
     look.golden
-  } else if app.notice is :refused(_) or app.game.outcome() is :lost {
+  } else if app.notice() is :refused(_) or app.game().outcome() is :lost {
     look.alarmed
   } else {
     look.plain

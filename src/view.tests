@@ -239,7 +239,7 @@ test "the map and the wheel show the game after each move of a win" {
   var app = App.new(), session = ui.Session.new((80, 24))
   for key in "{index + 1}{winning_keys[index]}".chars {
     frame = press(edit session, edit app, "{key}")
-    check_pictures(frame, app.game)
+    check_pictures(frame, app.game())
   }
 }
 
@@ -255,14 +255,14 @@ test "the map and the wheel show the game wherever she strays" (
   keys = "wasd \ru".char_list()
   for choice in choices {
     frame = press(edit session, edit app, "{keys[choice % keys.size]}")
-    check_pictures(frame, app.game)
+    check_pictures(frame, app.game())
   }
 }
 
 test "a reversed ring glides from where it was too, on the map and on the wheel" {
   var app = App.new(), session = ui.Session.new((80, 24))
   before = press(edit session, edit app, "3ss s   w \r")
-  expect app.game.gearbox.amounts[6] == -2
+  expect app.game().gearbox.amounts[6] == -2
 
   session.send_keys(" ")
   first = frame_of(edit session, edit app)
@@ -288,7 +288,7 @@ test "the gold appears when the horses are reversed, and falls in a gap if that'
 fn check_readouts(frame: Frame, app: App) {
   screen = frame.text()
   shown = unwrapped(screen)
-  position = app.game
+  position = app.game()
   expect shown.contains(" {position.beats_left} left") and shown.contains(words.message(app))
 
   plumes = app.ride()
@@ -303,7 +303,7 @@ fn check_readouts(frame: Frame, app: App) {
     name = "{Char('A' + u8(index))} {if lever.is_engaged { "●" } else { "○" }}"
     detail = "{if lever.is_engaged { "on" } else { "off" }} {words.gear_text(lever.gear)}"
     var blame = ""
-    if app.notice is :refused(:jammed(clash)) {
+    if app.notice() is :refused(:jammed(clash)) {
       for demand in [clash.first, clash.second] {
         if demand.lever == index { blame = " ✗ {words.signed(demand.amount)}" }
       }
@@ -313,7 +313,7 @@ fn check_readouts(frame: Frame, app: App) {
     if frame.rows >= 18 { expect shown.contains("{name} {detail}{blame}") }
   }
 
-  expect shown.count("✗") == if app.notice is :refused(:jammed(_)) { 2 } else { 0 }
+  expect shown.count("✗") == if app.notice() is :refused(:jammed(_)) { 2 } else { 0 }
 }
 
 test "a jam is explained in full at 40 by 14" {
@@ -360,7 +360,7 @@ test "nothing that she plays by is lost at any size from 40 by 14 up" {
   )
   var app = App.new(), session = ui.Session.new((80, 24))
   _ = press(edit session, edit app, keys)
-  map = sketch.map_rows(app.game)
+  map = sketch.map_rows(app.game())
   for columns in 40..=82 {
     for rows in 14..=26 {
       session.resize((columns, rows))
@@ -410,7 +410,7 @@ test "once she has every plume, the message says whether she's on gold, or if th
   var app = App.new(), session = ui.Session.new((80, 24))
   for key in "{index + 1}{winning_keys[index]}".chars {
     shown = unwrapped(press(edit session, edit app, "{key}").text())
-    position = app.game
+    position = app.game()
     if not position.missing.is_empty() or position.beats_left == 0 { continue }
     if position.carousel.tile_at(position.ostrich) is :lever(_) { continue }
 
@@ -448,8 +448,8 @@ test "while plumes are missing, the advice is given just if the gears are as the
     for key in strays {
       session.send_keys("{key}")
       shown = unwrapped(render(edit session, edit app))
-      position = app.game
-      is_idle = app.notice is :nothing
+      position = app.game()
+      is_idle = app.notice() is :nothing
         and position.outcome() is :playing
         and position.carousel.tile_at(position.ostrich) is not :lever(_)
       is_as_started = position.gearbox.levers == ride.levers
@@ -488,14 +488,14 @@ test "wherever she strays, the presses that a hint asks for go back just far eno
   strays = choices.map(choice => "{"wasd \r".char_list()[choice % 6]}").join("")
   frame = press(edit session, edit app, "{index + 1}{route[..followed % route.size]}{strays}h")
   check_readouts(frame, app)
-  if can_win(app.game) { return }
+  if can_win(app.game()) { return }
 
   for key in undo_keys(unwrapped(frame.text())).chars {
-    expect not can_win(app.game)
+    expect not can_win(app.game())
     _ = press(edit session, edit app, "{key}")
   }
 
-  expect can_win(app.game)
+  expect can_win(app.game())
 }
 
 test "Backspace takes back a move on a terminal that sends it as Ctrl-H" {
@@ -652,7 +652,7 @@ test "whatever is pressed, each ride keeps every position that u hasn't taken ba
     frame = frame_of(edit session, edit app)
     if key.to_digit(10) is some(number) { shown = number - 1 }
     follow(edit trails[shown], key)
-    expect app.ride_index == shown and app.game == latest(trails[shown])
+    expect app.ride_index == shown and app.game() == latest(trails[shown])
     check_readouts(frame, app)
   }
 }

@@ -7,12 +7,12 @@ import ./hint { Hint }
 import ./look { lever_name }
 
 pub fn message(app: App) -> Text {
-  match app.notice {
+  match app.notice() {
     :refused(refusal) => refusal_text(app, refusal)
     :hinted(advice) => "The organ whispers: {hint_text(advice)}"
-    _ if app.game.outcome() is not :playing => ending(app)
-    :gathered(plume) => "She tucks in her {plume.name} plume. {goal(app.game)}"
-    :pulled(lever) => pulled_text(app.game, lever)
+    _ if app.game().outcome() is not :playing => ending(app)
+    :gathered(plume) => "She tucks in her {plume.name} plume. {goal(app.game())}"
+    :pulled(lever) => pulled_text(app.game(), lever)
     :restarted => "Back to the start. Press u to undo that."
     :nothing => situation(app)
   }
@@ -33,7 +33,7 @@ fn drive_text(gear: Gear) -> Text {
 }
 
 fn situation(app: App) -> Text {
-  position = app.game
+  position = app.game()
   if position.carousel.tile_at(position.ostrich) is :lever(index) {
     lever = position.gearbox.levers[index]
     verb = if lever.is_engaged { "releases" } else { "engages" }
@@ -90,7 +90,7 @@ table move_text(move: Move) -> Str {
 fn refusal_text(app: App, refusal: Refusal) -> Text {
   match refusal {
     :blocked(obstacle) => obstacle_text(obstacle)
-    :jammed(clash) => clash_text(app.game, clash)
+    :jammed(clash) => clash_text(app.game(), clash)
     :no_lever => "There's no lever here to pull."
     :tune_over => ending(app)
   }
@@ -115,8 +115,8 @@ fn demand_text(position: Game, demand: Demand, ring: Str) -> Text {
 }
 
 fn ending(app: App) -> Text {
-  if app.game.outcome() is :lost {
-    return "{loss_text(app.game)} Press u to take back a move, or r to ride again."
+  if app.game().outcome() is :lost {
+    return "{loss_text(app.game())} Press u to take back a move, or r to ride again."
   }
 
   next = if app.has_won.all(is_won => is_won) {

@@ -45,7 +45,7 @@ fn main() {
   for key in "wasd \rur7?".chars {
     terminal.add("{"{key}".repeat(300)}1".bytes)
     wait_for(terminal, edit screen, "1. The Loose Bolt")
-    terminal.add("7".bytes)
+    terminal.add("7r".bytes)
     wait_for(terminal, edit screen, "7. The Grand Gallop")
   }
 
