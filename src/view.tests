@@ -656,3 +656,20 @@ test "whatever is pressed, each ride keeps every position that u hasn't taken ba
     check_readouts(frame, app)
   }
 }
+
+const request = "Make the window at least 40 by 14, or press q to quit."
+
+test "a small window asks to be larger, drops keys, and then gives the ride back" {
+  var app = App.new(), session = ui.Session.new((80, 24))
+  _ = press(edit session, edit app, "1sss")
+  for size in [(80, 10), (39, 14), (40, 13)] {
+    session.resize(size)
+    expect unwrapped(render(edit session, edit app)) == request
+    expect unwrapped(press(edit session, edit app, "ur2 ?").text()) == request
+  }
+
+  session.resize((40, 14))
+  screen = render(edit session, edit app)
+  expect screen == screen_after("1sss", (40, 14)) and screen.contains("11 left")
+  expect screen.contains(sketch.map_rows(app.game()).join("\n"))
+}
