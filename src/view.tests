@@ -673,3 +673,43 @@ test "a small window asks to be larger, drops keys, and then gives the ride back
   expect screen == screen_after("1sss", (40, 14)) and screen.contains("11 left")
   expect screen.contains(sketch.map_rows(app.game()).join("\n"))
 }
+
+test "at every size under 40 by 14, the screen has as much of the request as fits, and no more" {
+  var app = App.new(), session = ui.Session.new((80, 24))
+  _ = press(edit session, edit app, each("", "1s"))
+  letters = request.replace(" ", "")
+  for columns in 0..=82 {
+    for rows in 0..=26 {
+      if columns >= 40 and rows >= 14 { continue }
+      session.resize((columns, rows))
+      screen = render(edit session, edit app)
+      shown = unwrapped(screen).replace(" ", "")
+      is_full = columns == 0 or screen.lines().count(row => not row.is_blank()) == rows
+      expect shown == letters or (is_full and letters.starts_with(shown))
+    }
+  }
+}
+
+// The keys come before the small window has been drawn, as well as after.
+test "no key changes a ride or the help while the window is too small" {
+  var app = App.new(), session = ui.Session.new((80, 24))
+  before = press(edit session, edit app, each("", "5ddddss", "1sssh", "1s?")).text()
+  kept = copy app
+  size = each((80, 13), (39, 24), (0, 0))
+  for event in session.active_events() {
+    if event is :key(:char('q'), _) { continue }
+    session.resize(size)
+    for _ in 0..2 {
+      session.send_event(event)
+      _ = frame_of(edit session, edit app)
+      expect app == kept and not session.has_quit()
+    }
+
+    session.resize((80, 24))
+    expect render(edit session, edit app) == before
+  }
+
+  session.resize(size)
+  _ = press(edit session, edit app, "q")
+  expect session.has_quit()
+}
