@@ -1,8 +1,6 @@
 # Notes
 
 ## Open questions
-- **What should a screen under 40 by 14 show?** It's cut off with no warning, so at 80 by 10 the
-  horses' ring is missing. It could ask for a larger window.
 - **Should capitals work as keys?** They don't, so with Caps Lock on, w, a, s, d, u, r, h and q do
   nothing.
 
@@ -19,6 +17,7 @@
    another.
 8. A hint on screen is for the position on screen, and the number of presses that it asks for is
    exact.
+9. No key changes a ride while the window is too small to show it.
 
 ## Other rules
 - Each ring has 16 places. Rings are numbered from 1 at the hub.
@@ -50,7 +49,9 @@
 - Under 80 by 24 the wheel is left out, and the unrolled map remains.
 - From 40 by 14 up, the screen always has the beats left, the plumes, every ring and its amount, every
   lever's state, what the two gears of a jam ask, the whole message, and the keys for help and quitting.
-  On anything smaller, what doesn't fit is cut off.
+- With fewer than 40 columns or 14 rows, the screen has only "Make the window at least 40 by 14, or
+  press q to quit.", wrapped to the window and cut off where it still doesn't fit. Only q and Ctrl-C
+  act on the game, and other keys are dropped. The ride or the help then comes back as it was.
 - A short screen may leave out the legend, the map's heading, the tune's notes, the stars and the
   ride's number. Under 18 rows the levers may share a row, and then a lever says what it does only
   when she stands on it. No key lists them.

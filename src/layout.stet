@@ -2,6 +2,10 @@
 // since one that overflowed would lose its last character to an ellipsis.
 import ./gears { ring_count }
 
+// The smallest window that shows a whole ride.
+pub const min_columns = 40
+pub const min_rows = 14
+
 const legend_rows = 3
 
 // The rings, and a row each for the header and the levers.
@@ -44,15 +48,14 @@ spec fn height_of(panel: Panel, lever_count: Int) -> Int {
     + (if panel.has_legend { legend_rows } else { 0 })
 }
 
-// Room for the longest message, whatever the current one is, so that the map stays still. It never
-// comes out of the smallest panel, or the row of keys.
-pub fn message_rows(columns: Size, rows: Size) -> Size {
-  needed = match columns {
-    0..=39 => 5
-    40..=59 => 4
+// Room for the longest message, whatever the current one is, so that the map stays still.
+pub fn message_rows(columns: Size) -> Size {
+  // The smallest window still has room for the smallest panel, and the row of keys.
+  claim min_panel_rows + result + 1 <= min_rows
+
+  match columns {
+    0..=59 => 4
     60..=79 => 3
     else => 2
   }
-
-  min(needed, max(rows - min_panel_rows - 1, 2))
 }

@@ -25,6 +25,33 @@ test "Ctrl-C isn't a success" {
   expect main() == 130
 }
 
+test "started in a small window, it asks for a larger one, and can still be left" {
+  run_as_written()
+  (key, status) = each(("q", 0), ("\x03", 130))
+  Terminal.rows = 10
+  Stdin.after(1s, key)
+  expect main() == status
+  expect Stdout.out.contains("Make the window at least 40 by 14, or press q to quit.")
+  expect not Stdout.out.contains("OSTRICH")
+}
+
+fn resize_after(time: Duration, columns: Int, rows: Int) {
+  Terminal.after(time, columns, rows)
+  Signals.after(time, :winch)
+}
+
+test "keys that were typed into a small window don't act once it has grown" {
+  run_as_written()
+  Stdin.after(1s, "1")
+  resize_after(2s, 80, 10)
+  Stdin.after(3s, "2")
+  resize_after(4s, 40, 14)
+  Stdin.after(5s, "3")
+  Stdin.after(6s, "q")
+  expect main() == 0
+  expect not Stdout.out.contains("Brass Poles") and Stdout.out.contains("The Backward Horses")
+}
+
 test "the terminal is put back after SIGTERM" {
   run_as_written()  // If the signal were lost, the program would rightly keep running.
   Signals.after(1s, :term)

@@ -27,14 +27,36 @@ const playing_keys: List<(Text, Text)> = [
 
 // This runs again after every key or timer, so change the state only inside a handler.
 pub fn show(edit app: App, is_shaded: Bool) {
-  if app.is_poster_up { show_poster(edit app) } else { show_ride(edit app, is_shaded) }
+  ui.with_size((columns, rows) => show_in_window(edit app, columns, rows, is_shaded))
+  if is_typed('q') { ui.quit() }
+}
+
+fn show_in_window(edit app: App, columns: Size, rows: Size, is_shaded: Bool) {
+  // No key changes a ride while the window is too small to show it.
+  claim if columns < 40 or rows < 14 { app == old app }
+
+  if columns < layout.min_columns or rows < layout.min_rows {
+    ask_for_room()
+    return
+  }
+
+  if app.is_poster_up { show_poster(edit app) } else { show_ride(edit app, columns, is_shaded) }
 
   for index in 0..ride_count {
     if is_typed(Char('1' + u8(index))) { app.board(index) }
   }
 
   if is_typed('?') { app.is_poster_up = not app.is_poster_up }
-  if is_typed('q') { ui.quit() }
+}
+
+// A canvas just cuts off what doesn't fit, where a paragraph would end in an ellipsis.
+fn ask_for_room() {
+  text = "Make the window at least {layout.min_columns} by {layout.min_rows}, or press q to quit."
+  ui.column(height: :fill, style: look.plain, () => ui.canvas((edit frame) => {
+    for row, runs in tui.wrap([Run { text, style: look.plain }], frame.columns) {
+      frame.put_row(0, row, runs)
+    }
+  }))
 }
 
 fn show_poster(edit app: App) {
@@ -42,8 +64,8 @@ fn show_poster(edit app: App) {
   if is_typed(' ') or ui.is_pressed(:enter) or ui.is_pressed(:escape) { app.is_poster_up = false }
 }
 
-fn show_ride(edit app: App, is_shaded: Bool) {
-  ui.with_size((columns, rows) => ui.column(height: :fill, style: look.plain, () => {
+fn show_ride(edit app: App, columns: Size, is_shaded: Bool) {
+  ui.column(height: :fill, style: look.plain, () => {
     ui.with_size((_, upper_rows) => ui.row(height: :fill, gap: 1, () => {
       // A small terminal has only the unrolled map, which is enough to play by.
       if columns > wheel.min_columns + strip.width and upper_rows >= wheel.min_rows {
@@ -53,9 +75,9 @@ fn show_ride(edit app: App, is_shaded: Bool) {
       side_panel(app, Panel.new(upper_rows, app.game().gearbox.levers.size))
     }))
 
-    message_lines(app, layout.message_rows(columns, rows))
+    message_lines(app, layout.message_rows(columns))
     key_line(columns)
-  }))
+  })
 
   // Keys never wait for the rings to settle.
   handle_keys(edit app)

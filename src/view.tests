@@ -184,7 +184,7 @@ test "any keys can be drawn at any size" (choices: List<u8>, columns: u8, rows: 
 }
 
 test "the longest messages aren't cut short on a narrow terminal" {
-  size = each((80, 24), (60, 24), (40, 24), (36, 24))
+  size = each((80, 24), (60, 24), (40, 24))
   expect words_after("5aaaaaa s\r", size).contains("It can't do both.")
   expect words_after("sss   ssa    d", size).contains("or r to ride again.")
   for index, ride in rides.all {
