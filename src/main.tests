@@ -19,6 +19,12 @@ test "q quits, and the terminal is put back" {
   expect Stdout.out.contains("The Loose Bolt")
 }
 
+test "Q quits too" {
+  run_as_written()
+  Stdin.after(1s, "1SSSUHRQ")
+  expect main() == 0
+}
+
 test "Ctrl-C isn't a success" {
   run_as_written()
   Stdin.after(1s, "\x03")
@@ -27,7 +33,7 @@ test "Ctrl-C isn't a success" {
 
 test "started in a small window, it asks for a larger one, and can still be left" {
   run_as_written()
-  (key, status) = each(("q", 0), ("\x03", 130))
+  (key, status) = each(("q", 0), ("Q", 0), ("\x03", 130))
   Terminal.rows = 10
   Stdin.after(1s, key)
   expect main() == status

@@ -713,3 +713,11 @@ test "no key changes a ride or the help while the window is too small" {
   _ = press(edit session, edit app, "q")
   expect session.has_quit()
 }
+
+test "the game can be played with Caps Lock on" {
+  expect ring_after("1SSS") == 4
+  check_shows("1SSS", ["11 left"])
+  check_shows("1SSSU", ["12 left"])
+  check_shows("1SSSUH", ["you can still win"])
+  check_shows("1SSSUHR", ["14 left"])
+}
