@@ -721,3 +721,20 @@ test "the game can be played with Caps Lock on" {
   check_shows("1SSSUH", ["you can still win"])
   check_shows("1SSSUHR", ["14 left"])
 }
+
+test "every capital does what its small letter does, on every screen" {
+  (keys, size) = each(("1sd", (40, 14)), ("1sd?", (40, 14)), ("1sd", (80, 10)))
+  for letter in "abcdefghijklmnopqrstuvwxyz".chars {
+    small = "{letter}"
+    expect effect_of(small.upper_ascii(), keys, size) == effect_of(small, keys, size)
+  }
+}
+
+// The state, and whether the game has quit, once a key is pressed at this size after some others.
+fn effect_of(key: Str, earlier_keys: Str, size: (Int, Int)) -> (App, Bool) {
+  var app = App.new(), session = ui.Session.new((40, 14))
+  _ = press(edit session, edit app, earlier_keys)
+  session.resize(size)
+  _ = press(edit session, edit app, key)
+  (app, session.has_quit())
+}
