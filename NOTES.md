@@ -1,8 +1,7 @@
 # Notes
 
 ## Open questions
-- **Should capitals work as keys?** They don't, so with Caps Lock on, w, a, s, d, u, r, h and q do
-  nothing.
+None.
 
 ## Rules that must always hold
 1. After each step, every ring turns by the whole number of places that the engaged gears give it,
@@ -43,6 +42,7 @@
 - Undo takes back a restart as it does a move, and then the moves that led there, for any number of
   restarts.
 - All rides are open from the start. A ride's star lasts until the program ends, as nothing is saved.
+- Each letter key does the same as a capital, on every screen.
 - q quits at once, without asking.
 - A ride's opening advice is shown only while its levers stand as they did at the start.
 - A hint is the first move of a win that takes the fewest steps and pulls.

@@ -96,7 +96,10 @@ fn handle_keys(edit app: App) {
   if is_typed('r') { app.restart() }
 }
 
-fn is_typed(char: Char) -> Bool { ui.is_pressed(:char(char)) }
+// A letter counts in either case, since Caps Lock may be on.
+fn is_typed(char: Char) -> Bool {
+  ui.is_pressed(:char(char)) or (char is 'a'..='z' and ui.is_pressed(:char(char.upper_ascii())))
+}
 
 // Some terminals send Backspace as Ctrl-H.
 fn is_backspace_pressed() -> Bool {

@@ -697,7 +697,7 @@ test "no key changes a ride or the help while the window is too small" {
   kept = copy app
   size = each((80, 13), (39, 24), (0, 0))
   for event in session.active_events() {
-    if event is :key(:char('q'), _) { continue }
+    if event is :key(:char('q' | 'Q'), _) { continue }
     session.resize(size)
     for _ in 0..2 {
       session.send_event(event)
