@@ -738,3 +738,9 @@ fn effect_of(key: Str, earlier_keys: Str, size: (Int, Int)) -> (App, Bool) {
   _ = press(edit session, edit app, key)
   (app, session.has_quit())
 }
+
+test "the last ride's advice warns of jams, and is whole at 40 by 14" {
+  expect words_after("7", (40, 14)).contains(
+    "Five levers, four plumes and the last tune of the night. A lever won't move if it would set two gears against each other."
+  )
+}
