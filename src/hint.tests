@@ -1,5 +1,6 @@
 import random
 import ./carousel { Plan }
+import ./explore { reachable, successors }
 import ./gears { Gear, Lever, Paces }
 import ./rides
 
@@ -64,31 +65,6 @@ test "a hint keeps a win in reach, or goes back no further than it has to" (
       expect can_win(history[at]) and not history[at + 1..].any(can_win) and not can_win(position)
     }
   }
-}
-
-// Each move that isn't refused, with the position that it leads to.
-fn successors(position: Game) -> List<(Move, Game)> {
-  moves: List<Move> = [:wait, :pull]
-  (moves + carousel.Direction.all.map(direction => Move.step(direction))).filter_map(move => {
-    var next = copy position
-    if next.play(move) is none { (move, next) } else { none }
-  })
-}
-
-// Every position that can come of this one, a beat at a time. They're compared whole, and not by
-// the search's keys.
-fn reachable(start: Game) -> List<Game> {
-  var found = List<Game>(), latest: List<Game> = [start]
-  while not latest.is_empty() {
-    var following = Set<Game>()
-    for position in latest {
-      for (_, next) in successors(position) { following.add(next) }
-    }
-
-    found.append(replace(edit latest, following.keys()))
-  }
-
-  found
 }
 
 // The fewest steps and pulls that win from each position. One that can't be won is left out.
