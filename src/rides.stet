@@ -132,8 +132,8 @@ pub const all: [Ride; ride_count] = [
   },
   Ride {
     name: "The Grand Gallop",
-    advice: "Five levers, four plumes and the last tune of the night. Two gears may hold one "
-      + "ring only while they agree.",
+    advice: "Five levers, four plumes and the last tune of the night. A lever won't move if it "
+      + "would set two gears against each other.",
     tune: "1358135886426427531357867858",
     paces: [1, 2, 3, 2, 1, 2, 4],
     levers: [
