@@ -4,6 +4,7 @@ import arrays
 import ./carousel { Plume }
 import ./game { Game, Move, Refusal }
 import ./hint { Hint }
+import ./history { History }
 import ./rides { Ride, RideIndex, ride_count }
 import ./scene { Scene }
 
@@ -22,8 +23,8 @@ pub type Notice =
 // How far the player has got on one ride.
 type Progress {
   game: Game,
-  // The position before each move and each restart so far, oldest first.
-  history: List<Game> = [],
+  // The position before each move and each restart so far.
+  history: History = History.new(),
   notice: Notice = :nothing,
 }
 
@@ -57,11 +58,12 @@ pub type App {
   }
 
 spec fn is_unmoved(before: Progress, after: Progress) -> Bool {
-  after.game == before.game and after.history == before.history
+  after.game == before.game and after.history.positions() == before.history.positions()
 }
 
 spec fn loses_nothing(before: Progress, after: Progress) -> Bool {
-  is_unmoved(before, after) or after.history == before.history + [before.game]
+  is_unmoved(before, after)
+    or after.history.positions() == before.history.positions() + [before.game]
 }
 
 pub fn App.new() -> App {
@@ -75,7 +77,7 @@ pub fn App.game(self) -> read Game { @progress[@ride_index].game }
 
 pub fn App.notice(self) -> Notice { @progress[@ride_index].notice }
 
-fn App.history(self) -> [Game] { @progress[@ride_index].history }
+fn App.history(self) -> List<Game> { @progress[@ride_index].history.positions() }
 
 // Shows a ride as it was left.
 pub fn App.board(edit self, index: RideIndex) {

@@ -15,6 +15,14 @@ fn wait_for(terminal: net.Conn, edit screen: tui.Pane, text: Str) {
   }
 }
 
+// Types the keys, and waits until they've all been handled, by going to another ride and back.
+fn type_on_last_ride(terminal: net.Conn, edit screen: tui.Pane, keys: Str) {
+  terminal.add("{keys}1".bytes)
+  wait_for(terminal, edit screen, "1. The Loose Bolt")
+  terminal.add("7".bytes)
+  wait_for(terminal, edit screen, "7. The Grand Gallop")
+}
+
 fn main() {
   program = settings.program("PROGRAM") else panic("PROGRAM isn't set")
   options = exec.Start {
@@ -43,11 +51,16 @@ fn main() {
 
   // The game keeps up with any other key that's held, too.
   for key in "wasd \rur7?".chars {
-    terminal.add("{"{key}".repeat(300)}1".bytes)
-    wait_for(terminal, edit screen, "1. The Loose Bolt")
-    terminal.add("7r".bytes)
-    wait_for(terminal, edit screen, "7. The Grand Gallop")
+    type_on_last_ride(terminal, edit screen, "r" + "{key}".repeat(300))
   }
+
+  // Undo finds its way back to one move through 300 restarts, each with a whole tune after it.
+  terminal.add("7d".bytes)
+  for keys in ["r" + " ".repeat(28), "u".repeat(29)] {
+    for _ in 0..300 { type_on_last_ride(terminal, edit screen, keys) }
+  }
+
+  wait_for(terminal, edit screen, "27 left")
 
   terminal.add("q".bytes)
 

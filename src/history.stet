@@ -1,0 +1,38 @@
+// The positions that undo can go back to on one ride.
+//
+// There's no limit to them, and the event loop copies the whole session for each key and frame. So
+// all but the latest are shared, and move in and out in batches, since a change copies them all.
+import ./game { Game }
+
+const batch_size = 100
+
+pub type History { older: Frozen<List<Game>>, recent: List<Game> }
+
+pub fn History.new() -> History { History { older: Frozen.of([]), recent: [] } }
+
+// Oldest first.
+pub fn History.positions(self) -> List<Game> { @older.value + @recent }
+
+pub fn History.push(edit self, take position: Game) {
+  claim @positions() == old @positions() + [old position]
+
+  @recent.push(position)
+  if @recent.size >= 2 * batch_size {
+    kept = @recent.split_off(batch_size)
+    batch = replace(edit @recent, kept)
+    @older.edit_value(older => older.extend(batch))
+  }
+}
+
+pub fn History.pop(edit self) -> Game? {
+  claim match result {
+    some(position) => @positions() + [position] == old @positions()
+    none => @positions().is_empty() and self == old self
+  }
+
+  if @recent.is_empty() {
+    @recent = @older.edit_value(older => older.split_off(max(older.size - batch_size, 0)))
+  }
+
+  @recent.pop()
+}

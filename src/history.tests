@@ -1,0 +1,15 @@
+import ./rides
+
+test "positions come back in order, however many batches they fill" {
+  ride = rides.all[0]
+  positions = List.filled_by(5 * batch_size, beats => Game.new(ride.plan, ride.paces, [], beats))
+  var history = History.new()
+  for position in positions {
+    history.push(position)
+    expect history.recent.size < 2 * batch_size
+  }
+
+  expect history.positions() == positions
+  for position in reverse positions { expect history.pop() == position }
+  expect history.pop() is none
+}
