@@ -477,6 +477,19 @@ fn can_win(position: Game) -> Bool {
   position.outcome() is :won or hint.find([], position) is not none
 }
 
+// If the ride can't be won, the hint in this frame asks for just enough presses of u.
+fn check_hinted_undos(frame: Frame, edit session: ui.Session, edit app: App) {
+  check_readouts(frame, app)
+  if can_win(app.game()) { return }
+
+  for key in undo_keys(unwrapped(frame.text())).chars {
+    expect not can_win(app.game())
+    _ = press(edit session, edit app, "{key}")
+  }
+
+  expect can_win(app.game())
+}
+
 test "wherever she strays, the presses that a hint asks for go back just far enough to win" (
   index: rides.RideIndex,
   followed: u8,
@@ -487,15 +500,7 @@ test "wherever she strays, the presses that a hint asks for go back just far eno
   route = winning_keys[index]
   strays = choices.map(choice => "{"wasd \r".char_list()[choice % 6]}").join("")
   frame = press(edit session, edit app, "{index + 1}{route[..followed % route.size]}{strays}h")
-  check_readouts(frame, app)
-  if can_win(app.game()) { return }
-
-  for key in undo_keys(unwrapped(frame.text())).chars {
-    expect not can_win(app.game())
-    _ = press(edit session, edit app, "{key}")
-  }
-
-  expect can_win(app.game())
+  check_hinted_undos(frame, edit session, edit app)
 }
 
 test "Backspace takes back a move on a terminal that sends it as Ctrl-H" {
@@ -655,6 +660,16 @@ test "whatever is pressed, each ride keeps every position that u hasn't taken ba
     expect app.ride_index == shown and app.game() == latest(trails[shown])
     check_readouts(frame, app)
   }
+}
+
+// The later rides take too long to search at each press.
+test "a hint's count is exact after restarts, undos and a visit to another ride" (seed: u64) {
+  var app = App.new(), session = ui.Session.new((40, 14)), rng = random.new(seed)
+  number = 1 + rng.below(3)
+  strays = random_keys(edit rng, "wasdsd \ruur", 30) + " ".repeat(rng.below(16))
+  elsewhere = random_keys(edit rng, "wasd ur", 6)
+  frame = press(edit session, edit app, "{number}{strays}h4{elsewhere}{number}")
+  check_hinted_undos(frame, edit session, edit app)
 }
 
 const request = "Make the window at least 40 by 14, or press q to quit."
