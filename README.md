@@ -7,9 +7,9 @@ horse on the tune's last beat, from a ring beside his. There are seven rides.
     stet build
     tmp/main
 
-It's best at 80 by 24 or larger, with 256 colors or more, and needs at least 40 by 14. The wheel
-shows the carousel from above. The map beside it shows the same rings unrolled around her, and
-that's the way the arrows point.
+It's best at 80 by 24 or larger, with 256 colors or more. Under 40 by 14 it asks for a larger window,
+and waits. The wheel shows the carousel from above. The map beside it shows the same rings unrolled
+around her, and that's the way the arrows point. Capitals work as small letters do.
 
 | Key | What it does |
 |-|-|
@@ -17,9 +17,11 @@ that's the way the arrows point.
 | ← →, or a d | Step back or forward along the ring |
 | Space | Wait a beat |
 | Enter | Pull the lever that she's standing on |
-| u or Backspace, r | Take back a move, or start the ride again |
+| r | Start the ride again |
+| u or Backspace | Take back a move or a restart |
 | h | Show a winning move, or how many moves to take back |
-| 1 to 7, ?, q | Choose a ride, show the help, quit |
+| 1 to 7 | Show that ride, as you left it |
+| ?, q | Show the help, or quit. Nothing is saved between runs |
 
 | Mark | What it is |
 |-|-|
@@ -47,22 +49,33 @@ that's the way the arrows point.
   the lead horse from a ring beside his. "Past" means forward, even when the horses run backward.
 - Once she has every plume, waiting out the tune wins from a gold place, and from no other. The gold
   rides on its ring until a lever is pulled. Drawing it is only tested.
-- Undo brings back the position before the latest move, and asking for a hint changes nothing in the
-  ride. A move earns a star just when it wins, and undoing or changing rides takes none away.
-- A hint is cleared as soon as the position changes, and isn't searched for again while it shows.
+- Undo brings back the position before the ride's latest move or restart, and stays on that ride.
+  Moving, restarting, choosing a ride and asking for a hint never discard a move, and the last two
+  change no position. A restart does nothing if no beat has been played.
+- Nothing that's done on one ride changes another.
+- A move earns a star just when it wins, and undoing, restarting or changing rides takes none away.
+- A hint stays with its ride, is cleared as soon as that ride's position changes, and isn't searched
+  for again while it shows.
+- Under 40 by 14, no key changes a ride, which ride is shown or whether the help is up. Learning the
+  window's size is only tested.
 
 ## What's only tested
 - Starting the chosen ride from its plan. The proofs start from the carousel that was read.
 - That every ride can be won, and that those with levers need them.
 - That a hint begins a win with the fewest steps and pulls. The search is compared with a plain one
   at every position that can be reached on all seven rides, and on small random rides. How far a
-  hint says to go back is checked after random moves, on both.
+  hint says to go back is checked after random moves, on both, and on the first three rides after
+  restarts and visits to another ride.
+- That each key does the right thing to the right ride. Random moves, restarts, undos and digits are
+  compared with a plain model.
+- That the swings, leaps, pulls, jams and winning sides that a ride's advice speaks of can happen.
 - The map and the wheel. At 80 by 24, each place's mark and its gold are compared with a plain
   sketch after every move of a win on each ride, and after random moves off those routes.
 - That a small terminal loses nothing that she plays by. Each ride's start, two jams, a win, a loss
   and a hint are drawn at every size from 40 by 14 to 82 by 26. The rows that the panel is given are
   proved to fit, but not that each part keeps to its rows.
-- That the game keeps up with a key that's held down, on the last ride.
+- That a smaller window shows only the request for a larger one, at every such size up to 82 by 26.
+- That the game keeps up with a key that's held down, and undoes 300 restarts, on the last ride.
 - The keys, the wording and the rest of the screen.
 
 Indexes and arithmetic that aren't proved safe are checked at run time.
