@@ -1,6 +1,5 @@
 // Where each ride stands, and what the player can do with the one that's shown. This module knows
 // nothing about the screen.
-import arrays
 import ./carousel { Plume }
 import ./game { Game, Move, Refusal }
 import ./hint { Hint }
@@ -28,10 +27,12 @@ type Progress {
   notice: Notice = :nothing,
 }
 
+type ProgressByRide = List<Progress> where it.size == ride_count
+
 pub type App {
   // The ride that's on screen.
   pub readonly ride_index: RideIndex,
-  progress: [Progress; ride_count],
+  progress: ProgressByRide,
   // The frames until the latest turn has been shown.
   frames_left: Size = 0,
   cheer_frames_left: Size = 0,
@@ -67,7 +68,7 @@ spec fn loses_nothing(before: Progress, after: Progress) -> Bool {
 }
 
 pub fn App.new() -> App {
-  progress = arrays.map(rides.all, ride => Progress { game: ride.start() })
+  progress = rides.all.map(ride => Progress { game: ride.start() })
   App { ride_index: 0, progress, is_poster_up: true }
 }
 
