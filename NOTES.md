@@ -17,6 +17,9 @@ None.
 8. A hint on screen is for the position on screen, and the number of presses that it asks for is
    exact.
 9. No key changes a ride while the window is too small to show it.
+10. A number gives the same ride on every run and every machine, and that ride fits its grade.
+11. Par is exact: following the hints from the start scores it, and no win scores less.
+12. Nothing that I press while choosing a ride changes any ride's position or moves.
 
 ## Other rules
 - Each ring has 16 places. Rings are numbered from 1 at the hub.
@@ -28,7 +31,7 @@ None.
   bench she leaps gaps.
 - Only the ostrich steps. The horses are bolted down.
 - Two engaged gears contradict each other when they ask different amounts of one ring. Two that ask
-  the same amount may run together, though no ride has such a pair.
+  the same amount may run together.
 - Pulling a lever takes a beat, and that beat already turns by the new gears.
 - Releasing a gear is refused too, if that would set two others against each other.
 - Drawing level isn't passing, and only the last turn counts, not the step before it.
@@ -53,6 +56,40 @@ None.
   press q to quit.", wrapped to the window and cut off where it still doesn't fit. Only q and Ctrl-C
   act on the game, and other keys are dropped. The ride or the help then comes back as it was.
 - A short screen may leave out the legend, the map's heading, the tune's notes, the stars and the
-  ride's number. Under 18 rows the levers may share a row, and then a lever says what it does only
-  when she stands on it. No key lists them.
-- Under 60 by 23 the poster gives the rules in short.
+  numbers of rides 1 to 7. Under 18 rows the levers may share a row, and then a lever says what it
+  does only when she stands on it. No key lists them.
+- Under 60 by 23 the poster gives the rules in short. It lists the same keys at every size.
+- Starting the program, opening a ride and getting a hint each take under a second.
+
+### Rides 100 to 399
+| Numbers | Grade | Beats | Plumes | Levers | Pulls in any win | Par |
+|-|-|-|-|-|-|-|
+| 100 to 199 | Gentle | 12 to 16 | 2 | 0 | 0 | 6 or more |
+| 200 to 299 | Geared | 16 to 20 | 3 | 1 or 2 | 1 or more | 10 or more |
+| 300 to 399 | Grand | 20 to 28 | 3 or 4 | 3 to 5 | 2 or more | 14 or more |
+
+- She starts on plain floor, with every lever off. On each Grand ride she can reach a jam.
+- No two rides, the seven included, have the same pattern of gaps, poles and benches, however each
+  ring is turned. Each grade has its lead horse on at least three different rings.
+- The title is like "237. Geared", with its number at every size. The advice is like "Par is 11 steps
+  and pulls. Waiting is free."
+- Each shows its own star in place of the seven, and doesn't count toward "All seven won!"
+
+### Choosing a ride
+- n shows the next ride and p the one before, as a digit would. 100 follows 7, and 1 follows 399.
+- g closes the help, and asks "Ride (1-7 or 100-399):" in place of the message. It shows up to three
+  digits, and drops any more. Backspace erases one, and u doesn't.
+- Enter shows that ride as I left it, ignoring leading zeros. For a number that's no ride, it says
+  "There's no ride 400." and asks afresh. That line stays above the question until the next answer.
+- Esc, or Enter with no digits, cancels and brings the message back. While it asks, q and Ctrl-C
+  still quit, and other keys are dropped. A small window keeps the question and its digits.
+- `--ride 237` starts on that ride, without the poster. It takes only digits, and ignores leading
+  zeros. For anything else, or no value, it gives the valid numbers on standard error and exits with 2.
+
+### The score
+- My score is the number of steps and pulls that led from the ride's start to the position on screen.
+  Waits, refused moves, undone moves and moves before a restart don't count. Undoing a restart brings
+  the earlier score back.
+- A ride's par is the fewest steps and pulls that win it.
+- A win gives both, as "Score 7, par 6.", and then what to press. On rides 100 to 399 that's n. On the
+  seven it's the next one that isn't won, or g once they all are.
