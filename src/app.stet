@@ -3,7 +3,7 @@
 import ./carousel { Plume }
 import ./game { Game, Move, Refusal }
 import ./hint { Hint }
-import ./history { History }
+import ./history { History, Position }
 import ./rides { Ride, RideIndex, ride_count }
 import ./scene { Scene }
 
@@ -21,7 +21,7 @@ pub type Notice =
 
 // How far the player has got on one ride.
 type Progress {
-  game: Game,
+  position: Position,
   // The position before each move and each restart so far.
   history: History = History.new(),
   notice: Notice = :nothing,
@@ -59,26 +59,30 @@ pub type App {
   }
 
 spec fn is_unmoved(before: Progress, after: Progress) -> Bool {
-  after.game == before.game and after.history.positions() == before.history.positions()
+  after.position == before.position and after.history.positions() == before.history.positions()
 }
 
 spec fn loses_nothing(before: Progress, after: Progress) -> Bool {
   is_unmoved(before, after)
-    or after.history.positions() == before.history.positions() + [before.game]
+    or after.history.positions() == before.history.positions() + [before.position]
 }
 
 pub fn App.new() -> App {
-  progress = rides.all.map(ride => Progress { game: ride.start() })
+  progress = rides.all.map(ride => Progress { position: Position { game: ride.start() } })
   App { ride_index: 0, progress, is_poster_up: true }
 }
 
 pub fn App.ride(self) -> read Ride { rides.all[@ride_index] }
 
-pub fn App.game(self) -> read Game { @progress[@ride_index].game }
+fn App.position(self) -> read Position { @progress[@ride_index].position }
+
+pub fn App.game(self) -> read Game { @position().game }
+
+pub fn App.score(self) -> Size { @position().score }
 
 pub fn App.notice(self) -> Notice { @progress[@ride_index].notice }
 
-fn App.history(self) -> List<Game> { @progress[@ride_index].history.positions() }
+fn App.history(self) -> List<Position> { @progress[@ride_index].history.positions() }
 
 // Shows a ride as it was left.
 pub fn App.board(edit self, index: RideIndex) {
@@ -99,11 +103,14 @@ pub fn App.play(edit self, move: Move) {
 
   // A refused move leaves nothing to take back, and any other leaves the position before it.
   claim if @notice() is :refused(_) {
-    @game() == old @game() and @history() == old @history()
+    @position() == old @position() and @history() == old @history()
   } else {
     @game().beats_left == old @game().beats_left - 1
-      and @history() == old @history() + [old @game()]
+      and @history() == old @history() + [old @position()]
   }
+
+  // Each step and pull scores one. Waits and refused moves are free.
+  claim @score() == old @score() + if move is :wait or @notice() is :refused(_) { 0 } else { 1 }
 
   // A hint never outlasts the position that it was for.
   claim @notice() is not :hinted(_)
@@ -118,14 +125,16 @@ pub fn App.play(edit self, move: Move) {
   }
 
   edit current = @progress[@ride_index]
-  before = current.game
-  if current.game.play(move) is some(refusal) {
+  before = current.position
+  if current.position.game.play(move) is some(refusal) {
     current.notice = :refused(refusal)
     return
   }
 
-  current.notice = match current.game.carousel.tile_at(current.game.ostrich) {
-    :plume(plume) if before.missing.has(plume) => :gathered(plume)
+  if move is :step(_) | :pull { current.position.score += 1 }
+  after = current.position.game
+  current.notice = match after.carousel.tile_at(after.ostrich) {
+    :plume(plume) if before.game.missing.has(plume) => :gathered(plume)
     :lever(lever) if move is :pull => :pulled(lever)
     else => :nothing
   }
@@ -144,7 +153,8 @@ pub fn App.restart(edit self) {
     self == old self
   } else {
     @game() == @ride().start()
-      and @history() == old @history() + [old @game()]
+      and @score() == 0
+      and @history() == old @history() + [old @position()]
       and @notice() == :restarted
   }
 
@@ -152,8 +162,8 @@ pub fn App.restart(edit self) {
 
   start = @ride().start()
   edit current = @progress[@ride_index]
-  if current.game.beats_left == start.beats_left { return }
-  current.history.push(replace(edit current.game, start))
+  if current.position.game.beats_left == start.beats_left { return }
+  current.history.push(replace(edit current.position, Position { game: start }))
   current.notice = :restarted
   @stop_animating()
 }
@@ -162,26 +172,27 @@ pub fn App.undo(edit self) {
   claim if (old @history()).is_empty() {
     self == old self
   } else {
-    @history() + [@game()] == old @history() and @notice() is not :hinted(_)
+    @history() + [@position()] == old @history() and @notice() is not :hinted(_)
   }
 
   claim @has_won == old @has_won and @ride_index == old @ride_index
 
   edit current = @progress[@ride_index]
-  current.game = current.history.pop() else return
+  current.position = current.history.pop() else return
   current.notice = :nothing
   @stop_animating()
 }
 
 pub fn App.ask_for_hint(edit self) {
   claim self == App { ..old self, progress: @progress }
-  claim @game() == old @game() and @history() == old @history()
+  claim @position() == old @position() and @history() == old @history()
 
   // A search takes longer than a held key takes to repeat, so a hint that's showing just stays.
   claim if old @notice() is :hinted(_) { hint.find never called and self == old self }
 
   if @game().outcome() is :won or @notice() is :hinted(_) { return }
-  found = hint.find(@history(), @game()) else panic("every ride can be won from its start")
+  earlier = @history().map(position => position.game)
+  found = hint.find(earlier, @game()) else panic("every ride can be won from its start")
   @progress[@ride_index].notice = :hinted(found)
 }
 

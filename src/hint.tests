@@ -90,8 +90,9 @@ fn winning_choices(position: Game, efforts: Efforts) -> List<Choice> {
   })
 }
 
-// Holds the search to the table of efforts at every position, and then follows the hints.
-fn check_every_position(start: Game) {
+// Holds the search to the table of efforts at every position, and then follows the hints. Returns
+// the fewest steps and pulls that win from the start.
+fn check_every_position(start: Game) -> Size? {
   positions = reachable(start)
   efforts = efforts_for(positions)
   var search = Search {}
@@ -103,6 +104,7 @@ fn check_every_position(start: Game) {
   }
 
   expect effort_by_hints(start) == efforts.get(start)
+  efforts.get(start)
 }
 
 // The steps and pulls of a player who follows the hints, or none if that doesn't win.
@@ -118,7 +120,8 @@ fn effort_by_hints(start: Game) -> Size? {
 
 test "at every position of every ride, a hint begins a win with the fewest steps and pulls" {
   set_time_limit(300s)
-  check_every_position(rides.all[each(0..rides.ride_count)].start())
+  ride = rides.all[each(0..rides.ride_count)]
+  expect check_every_position(ride.start()) == ride.par
 }
 
 // A short ride on the outer three rings, with two plumes and three levers that can jam. Each lever
@@ -146,7 +149,7 @@ test "on a random ride, a hint takes the least effort, or goes back the fewest m
 ) {
   var rng = random.new(seed)
   start = random_ride(paces, edit rng)
-  check_every_position(start)
+  _ = check_every_position(start)
 
   efforts = efforts_for(reachable(start))
   var history = List<Game>(), position = copy start

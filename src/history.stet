@@ -6,14 +6,17 @@ import ./game { Game }
 
 const batch_size = 100
 
-pub type History { older: Frozen<List<Game>>, recent: List<Game> }
+// The score is the number of steps and pulls that led here from the ride's start.
+pub data Position { game: Game, score: Size = 0 }
+
+pub type History { older: Frozen<List<Position>>, recent: List<Position> }
 
 pub fn History.new() -> History { History { older: Frozen.of([]), recent: [] } }
 
 // Oldest first.
-pub fn History.positions(self) -> List<Game> { @older.value + @recent }
+pub fn History.positions(self) -> List<Position> { @older.value + @recent }
 
-pub fn History.push(edit self, take position: Game) {
+pub fn History.push(edit self, take position: Position) {
   claim @positions() == old @positions() + [old position]
 
   @recent.push(position)
@@ -24,7 +27,7 @@ pub fn History.push(edit self, take position: Game) {
   }
 }
 
-pub fn History.pop(edit self) -> Game? {
+pub fn History.pop(edit self) -> Position? {
   claim match result {
     some(position) => @positions() + [position] == old @positions()
     none => @positions().is_empty() and self == old self

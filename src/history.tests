@@ -2,7 +2,10 @@ import ./rides
 
 test "positions come back in order, however many batches they fill" {
   ride = rides.all[0]
-  positions = List.filled_by(5 * batch_size, beats => Game.new(ride.plan, ride.paces, [], beats))
+  positions = List.filled_by(5 * batch_size, beats => {
+    Position { game: Game.new(ride.plan, ride.paces, [], beats), score: beats }
+  })
+
   var history = History.new()
   for position in positions {
     history.push(position)

@@ -11,6 +11,8 @@ pub data Ride {
   name: Text,
   // It's shown only while the levers stand as they do at the start.
   advice: Text,
+  // The fewest steps and pulls that win it.
+  par: Size,
   tune: Tune,
   paces: Paces,
   levers: List<Lever> = [],
@@ -27,6 +29,7 @@ pub const all: [Ride; ride_count] = [
     name: "The Loose Bolt",
     advice: "Gather both plumes, then be on a gold place as the tune ends. After each step the "
       + "rings turn, so wait for the floor to come to you.",
+    par: 6,
     tune: "11556654433221",
     paces: [1, 2, 1, 2, 1, 3, 1],
     plan: [
@@ -43,6 +46,7 @@ pub const all: [Ride; ride_count] = [
     name: "Brass Poles",
     advice: "Step at a brass pole and she swings round it to the place beyond. Poles in a line "
       + "carry her past them all.",
+    par: 8,
     tune: "1358653246875321",
     paces: [1, 2, 3, 1, 2, 3, 1],
     plan: [
@@ -59,6 +63,7 @@ pub const all: [Ride; ride_count] = [
     name: "The Backward Horses",
     advice: "The horses are too quick to pass. Stand on lever A and press Enter to reverse their "
       + "ring. When you pull it decides where the gold falls.",
+    par: 10,
     tune: "3345543211233221",
     paces: [2, 1, 2, 1, 3, 1, 2],
     levers: [Lever { gear: Gear { ring: 6, drive: :reversed } }],
@@ -76,6 +81,7 @@ pub const all: [Ride; ride_count] = [
     name: "The Missing Floor",
     advice: "From a bench she leaps every gap in her way. Lever A links ring 6 to the quick ring "
       + "at the hub.",
+    par: 14,
     tune: "56543452343455654321",
     paces: [3, 1, 2, 1, 2, 1, 2],
     levers: [Lever { gear: Gear { ring: 5, drive: :along(0) } }],
@@ -93,6 +99,7 @@ pub const all: [Ride; ride_count] = [
     name: "Crossed Teeth",
     advice: "Lever A holds the horses in step with ring 6, so nobody can pass. Lever B would set "
       + "them running backward, if A would let it.",
+    par: 15,
     tune: "86538653467875423121",
     paces: [1, 2, 1, 3, 2, 1, 3],
     levers: [
@@ -113,6 +120,7 @@ pub const all: [Ride; ride_count] = [
     name: "Wheels Within Wheels",
     advice: "The horses ride the middle ring, and she may pass on either side. A gear hands on "
       + "whatever is done to the ring that drives it.",
+    par: 17,
     tune: "135135246246357357876531",
     paces: [2, 1, 2, 3, 1, 2, 1],
     levers: [
@@ -134,6 +142,7 @@ pub const all: [Ride; ride_count] = [
     name: "The Grand Gallop",
     advice: "Five levers, four plumes and the last tune of the night. A lever won't move if it "
       + "would set two gears against each other.",
+    par: 19,
     tune: "1358135886426427531357867858",
     paces: [1, 2, 3, 2, 1, 2, 4],
     levers: [

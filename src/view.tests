@@ -97,7 +97,8 @@ test "a plume is announced, and leaves the floor" {
 }
 
 test "a win earns a star, which stays, and offers a ride that isn't won yet" {
-  expect words_after(winning_keys[0]).contains("the ostrich overtakes! Press 2 for another ride.")
+  expect words_after(winning_keys[0])
+    .contains("the ostrich overtakes! Score 6, par 6. Press 2 for another ride.")
   expect words_after("{winning_keys[0]} u3").contains("★☆☆☆☆☆☆")
   expect words_after("7{winning_keys[6]}").contains("Press 1 for another ride.")
 }
@@ -105,7 +106,7 @@ test "a win earns a star, which stays, and offers a ride that isn't won yet" {
 test "all seven rides are won from the keyboard" {
   var keys = ""
   for index, line in winning_keys { keys.add("{index + 1}{line}") }
-  expect words_after(keys).contains("★★★★★★★") and words_after(keys).contains("every ride won")
+  expect words_after(keys).contains("★★★★★★★") and words_after(keys).contains("All seven won!")
 }
 
 test "a loss says what was lacking" {
@@ -137,15 +138,16 @@ test "the rings glide from where they were, and settle within half a second" {
   expect render(edit session, edit app).contains(new_ring) and session.next_timeout() is none
 }
 
+const named_keys: List<(Text, Text)> = [
+  ("(↑)", "\x1b[A"),
+  ("(↓)", "\x1b[B"),
+  ("(→)", "\x1b[C"),
+  ("(←)", "\x1b[D"),
+  ("(Space)", " "),
+  ("(Enter)", "\r"),
+]
+
 test "a player who only presses the keys that the hints name wins" {
-  named_keys: List<(Text, Text)> = [
-    ("(↑)", "\x1b[A"),
-    ("(↓)", "\x1b[B"),
-    ("(→)", "\x1b[C"),
-    ("(←)", "\x1b[D"),
-    ("(Space)", " "),
-    ("(Enter)", "\r"),
-  ]
   var keys = "5"
   for _ in 0..20 {
     screen = words_after("{keys}h")
@@ -612,7 +614,10 @@ test "one ride's glide and confetti aren't drawn on another" {
 }
 
 // A plain model of a ride: each position that undo can go back to, and last the one on screen.
-type Trail = List<Game>
+type Trail = List<Stop>
+
+// A position, and the moves that led to it from the ride's start.
+data Stop { game: Game, moves: List<Move> = [] }
 
 table move_for(key: Char) -> Move? {
   'w'  => :step(:inward)
@@ -624,11 +629,14 @@ table move_for(key: Char) -> Move? {
   else => none
 }
 
-fn latest(trail: Trail) -> Game { trail[trail.size - 1] }
+fn latest(trail: Trail) -> Stop { trail[trail.size - 1] }
 
 fn follow(edit trail: Trail, key: Char) {
-  var position = latest(trail)
-  if move_for(key) is some(move) and position.play(move) is none { trail.push(position) }
+  var position = latest(trail).game
+  if move_for(key) is some(move) and position.play(move) is none {
+    trail.push(Stop { game: position, moves: latest(trail).moves + [move] })
+  }
+
   if key == 'r' and latest(trail) != trail[0] { trail.push(trail[0]) }
   if key == 'u' and trail.size > 1 { _ = trail.pop() }
 }
@@ -651,13 +659,14 @@ test "whatever is pressed, each ride keeps every position that u hasn't taken ba
   undos = "u".repeat(typed.size)
 
   var app = App.new(), session = ui.Session.new((40, 14))
-  var trails: List<Trail> = rides.all.map(ride => [ride.start()]), shown = 0
+  var trails: List<Trail> = rides.all.map(ride => [Stop { game: ride.start() }]), shown = 0
   for key in "{first + 1}{typed}{second + 1}{undos}{first + 1}{undos}".chars {
     session.send_keys("{key}")
     frame = frame_of(edit session, edit app)
     if key.to_digit(10) is some(number) { shown = number - 1 }
     follow(edit trails[shown], key)
-    expect app.ride_index == shown and app.game() == latest(trails[shown])
+    expect app.ride_index == shown and app.game() == latest(trails[shown]).game
+    expect app.score() == latest(trails[shown]).moves.count(move => move is not :wait)
     check_readouts(frame, app)
   }
 }
@@ -757,5 +766,48 @@ fn effect_of(key: Str, earlier_keys: Str, size: (Int, Int)) -> (App, Bool) {
 test "the last ride's advice warns of jams, and is whole at 40 by 14" {
   expect words_after("7", (40, 14)).contains(
     "Five levers, four plumes and the last tune of the night. A lever won't move if it would set two gears against each other."
+  )
+}
+
+test "a win gives its score and the par, and undo brings back the score before a restart" {
+  var keys = "1sss   ssa     "
+  check_shows(keys, [
+    "On the very last note, in all her plumes, the ostrich overtakes! Score 6, par 6. Press 2 for another ride.",
+  ])
+  keys.add("rssds  ssa     ")
+  check_shows(keys, ["Score 7, par 6."])
+  check_shows("{keys}ru", ["Score 7, par 6."])
+  check_shows("{keys}ru{"u".repeat(15)}", ["Score 6, par 6."])
+}
+
+test "waits, refused moves and undone moves don't count" {
+  check_shows("3w", ["That way is the hub"])
+  check_shows("3w\r", ["There's no lever here"])
+  check_shows("3w\rsuss s   w \rdd sss", ["Score 10, par 10."])
+}
+
+// Presses the key that each hint names until the tune ends, and returns the last screen's words.
+fn follow_hints(edit session: ui.Session, edit app: App) -> Text {
+  for _ in 0..app.game().beats_left {
+    session.send_keys("h")
+    shown = unwrapped(render(edit session, edit app))
+    (_, key) = named_keys.first_where(((name, _)) => shown.contains(name)) else panic("{shown}")
+    session.send_keys(key)
+  }
+
+  unwrapped(render(edit session, edit app))
+}
+
+test "following the hints scores par on all seven, and then points to more rides" {
+  set_time_limit(120s)
+  var app = App.new(), session = ui.Session.new((40, 14))
+  for index, par in [6, 8, 10, 14, 15, 17, 19] {
+    _ = press(edit session, edit app, "{index + 1}")
+    shown = follow_hints(edit session, edit app)
+    expect shown.contains("Score {par}, par {par}.") and shown.contains("All seven") == (index == 6)
+  }
+
+  expect unwrapped(render(edit session, edit app)).contains(
+    "On the very last note, in all her plumes, the ostrich overtakes! Score 19, par 19. All seven won! Press g for more rides."
   )
 }

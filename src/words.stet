@@ -120,12 +120,13 @@ fn ending(app: App) -> Text {
   }
 
   next = if app.has_won.all(is_won => is_won) {
-    "That's every ride won. From now on, the horses follow her."
+    "All seven won! Press g for more rides."
   } else {
     "Press {next_ride(app) + 1} for another ride."
   }
 
-  "On the very last note, in all her plumes, the ostrich overtakes! {next}"
+  score = "Score {app.score()}, par {app.ride().par}."
+  "On the very last note, in all her plumes, the ostrich overtakes! {score} {next}"
 }
 
 // The first ride after this one that hasn't been won, going round to the start if need be.
