@@ -30,16 +30,13 @@ pub table grade_of(number: Number) -> Grade {
 pub data Draft { tune: Tune, paces: Paces, levers: List<Lever>, plan: Plan }
 
 pub fn draft(number: Number, attempt: Size) -> Draft {
-  // These go by the number alone, or the kinds of ride that are easiest to make would crowd out
-  // the others.
-  var outline = random.new(number)
-  grade = grade_of(number)
-  tune = draw_tune(edit outline, draw_count(edit outline, grade.beats))
-  plume_count = draw_count(edit outline, grade.plumes)
-  lever_count = draw_count(edit outline, grade.levers)
-  horse_ring = outline.below(ring_count)
-
   var rng = random.stream(number, attempt)
+  grade = grade_of(number)
+  tune = draw_tune(edit rng, draw_count(edit rng, grade.beats))
+  plume_count = draw_count(edit rng, grade.plumes)
+  lever_count = draw_count(edit rng, grade.levers)
+  horse_ring = rng.below(ring_count)
+
   var paces: Paces = [1; ring_count]
   for edit pace in paces { pace = one_of(edit rng, [1, 1, 1, 2, 2, 2, 3, 3, 4]) }
   levers = draw_levers(edit rng, lever_count)

@@ -8,8 +8,7 @@ test "any draft can be started, and has each of its pieces once" (number: Number
   expect drafted.levers.all(lever => not lever.is_engaged)
 }
 
-test "another attempt has another plan, but the same tune" {
+test "another attempt has another plan" {
   number = each(100, 237, 399)
   expect draft(number, 0).plan != draft(number, 1).plan
-  expect draft(number, 0).tune == draft(number, 1).tune
 }

@@ -7,7 +7,7 @@ pub type Hint =
   | play(Move)
   | undo(Size)  // The ride can't be won without taking back this many moves.
 
-const all_moves: List<Move> = [
+pub const all_moves: List<Move> = [
   :pull,
   :step(:outward),
   :step(:inward),

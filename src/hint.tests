@@ -2,6 +2,7 @@ import random
 import ./carousel { Plan }
 import ./explore { reachable, successors }
 import ./gears { Gear, Lever, Paces }
+import ./graded
 import ./rides
 
 // The lead horse is faster than the ring beside him until the lever reverses him.
@@ -167,4 +168,10 @@ test "on a random ride, a hint takes the least effort, or goes back the fewest m
       })
     }
   }
+}
+
+test "on each of rides 100 to 399, following the hints scores par, and no win scores less" {
+  set_time_limit(600s)
+  ride = graded.all[each(0..graded.all.size)]
+  expect check_every_position(ride.start()) == ride.par
 }
