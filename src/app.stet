@@ -94,6 +94,10 @@ pub fn App.board(edit self, index: RideIndex) {
   @is_poster_up = false
 }
 
+pub fn App.board_next(edit self) { @board((@ride_index + 1) % ride_count) }
+
+pub fn App.board_previous(edit self) { @board((@ride_index - 1).floor_mod(ride_count)) }
+
 pub fn App.play(edit self, move: Move) {
   // The rules are asked about this move and no other, and they alone can refuse it.
   claim Game.play.calls.size == 1

@@ -83,7 +83,7 @@ fn pattern_of(position: Game) -> List<Text> {
 }
 
 test "no two rides have the same gaps, poles and benches, however their rings are turned" {
-  starts = rides.all.map(ride => ride.start()) + all.map(ride => ride.start())
+  starts = rides.all.map(ride => ride.start())
   expect Set.of(starts.map(start => pattern_of(start))).size == 307
 
   var turned = copy starts[0]

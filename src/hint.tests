@@ -121,7 +121,7 @@ fn effort_by_hints(start: Game) -> Size? {
 
 test "at every position of every ride, a hint begins a win with the fewest steps and pulls" {
   set_time_limit(300s)
-  ride = rides.all[each(0..rides.ride_count)]
+  ride = rides.named[each(0..rides.named_count)]
   expect check_every_position(ride.start()) == ride.par
 }
 

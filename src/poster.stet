@@ -31,7 +31,7 @@ const rules = """
   """
 
 const short_rules = """
-  Gather her plumes, then pass the lead horse on the last beat, from a gold place. Every ring turns after each move. She swings past poles, and leaps gaps from a bench. Levers reverse or link the rings.
+  Gather her plumes, then pass the lead horse on the last beat, from a gold place. Each move turns every ring. She swings past poles, and leaps gaps from a bench. Levers reverse or link rings.
   """
 
 const keys: List<(Text, Text)> = [
@@ -40,6 +40,7 @@ const keys: List<(Text, Text)> = [
   ("space", "wait a beat"),
   ("enter", "pull the lever she's on"),
   ("u  r  h", "undo, restart, hint"),
+  ("n  p", "next or previous ride"),
   ("1-7  ?  q", "choose a ride, help, quit"),
 ]
 
@@ -51,7 +52,10 @@ pub fn show() {
   ui.with_size((columns, rows) => {
     is_full = columns >= full_columns and rows >= full_rows
     spacing: Size = if is_full { 1 } else { 0 }
-    ui.row(height: :fill, gap: 2, padding: (1, spacing), () => {
+
+    // Beside the portrait, the full rules and the keys can need all but one of `full_rows`.
+    margin: Size = if rows > full_rows { spacing } else { 0 }
+    ui.row(height: :fill, gap: 2, padding: (1, margin), () => {
       if is_full and columns >= 3 * portrait_width {
         ui.canvas(width: :fixed(portrait_width), (edit frame) => draw_portrait(edit frame))
       }

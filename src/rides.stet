@@ -1,8 +1,10 @@
-// The rides, from the gentlest to the hardest. carousel.stet says what a plan's marks mean. Rings
-// count from 0 here, and from 1 on the screen and in the advice.
+// The rides and their numbers. carousel.stet says what a plan's marks mean. Rings count
+// from 0 here, and from 1 on the screen and in the advice.
 import ./carousel { Plan }
+import ./designer { first_number, last_number }
 import ./game { Game }
 import ./gears { Gear, Lever, Paces }
+import ./graded
 
 // A note for each beat, from 1 for the lowest to 8 for the highest.
 pub type Tune = Text where it.bytes.all(note => note is '1'..='8')
@@ -21,10 +23,23 @@ pub data Ride {
 
 pub fn Ride.start(self) -> Game { Game.new(@plan, @paces, @levers, @tune.size) }
 
-pub const ride_count = 7
+pub const named_count = 7
+pub const ride_count = named_count + last_number - first_number + 1
 pub type RideIndex = Int where 0 <= it < ride_count
 
-pub const all: [Ride; ride_count] = [
+// In the order of their numbers.
+pub const all: List<Ride> = named + graded.all
+
+pub fn is_named(index: RideIndex) -> Bool { index < named_count }
+
+pub fn number_of(index: RideIndex) -> Int {
+  claim result is 1..=7 | 100..=399
+
+  if is_named(index) { index + 1 } else { first_number + index - named_count }
+}
+
+// Rides 1 to 7, which were made by hand, from the gentlest to the hardest.
+pub const named: [Ride; named_count] = [
   Ride {
     name: "The Loose Bolt",
     advice: "Gather both plumes, then be on a gold place as the tune ends. After each step the "

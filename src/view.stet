@@ -6,7 +6,7 @@ import ./carousel { Plume }
 import ./layout { Panel }
 import ./look
 import ./poster
-import ./rides { ride_count }
+import ./rides { named_count }
 import ./strip
 import ./wheel
 import ./words
@@ -42,10 +42,12 @@ fn show_in_window(edit app: App, columns: Size, rows: Size, is_shaded: Bool) {
 
   if app.is_poster_up { show_poster(edit app) } else { show_ride(edit app, columns, is_shaded) }
 
-  for index in 0..ride_count {
+  for index in 0..named_count {
     if is_typed(Char('1' + u8(index))) { app.board(index) }
   }
 
+  if is_typed('n') { app.board_next() }
+  if is_typed('p') { app.board_previous() }
   if is_typed('?') { app.is_poster_up = not app.is_poster_up }
 }
 
@@ -131,21 +133,32 @@ fn side_panel(app: App, panel: Panel) {
   })
 }
 
+// A named ride has no room here for its number, and doesn't need it.
 fn short_header(app: App) {
+  name = if rides.is_named(app.ride_index) { app.ride().name } else { title(app) }
   ui.row(() => {
-    ui.label(app.ride().name, style: look.golden)
+    ui.label(name, style: look.golden)
     line(plume_marks(app))
     ui.spacer()
     ui.label("{app.game().beats_left} left")
   })
 }
 
-// The ride's name, and a star for each ride that has been won.
+fn title(app: App) -> Text { "{rides.number_of(app.ride_index)}. {app.ride().name}" }
+
+// The named rides show all seven of their stars, and any other just its own.
 fn title_line(app: App) {
+  index = app.ride_index
+  stars = if rides.is_named(index) {
+    app.has_won[..named_count]
+  } else {
+    app.has_won[index..index + 1]
+  }
+
   ui.row(() => {
-    ui.label("{app.ride_index + 1}. {app.ride().name}", style: look.golden)
+    ui.label(title(app), style: look.golden)
     ui.spacer()
-    ui.label(app.has_won.map(is_won => if is_won { "★" } else { "☆" }).join(""), style: look.golden)
+    ui.label(stars.map(is_won => if is_won { "★" } else { "☆" }).join(""), style: look.golden)
   })
 }
 

@@ -2,6 +2,7 @@
 import random
 import extra/tui { Frame }
 import ./game { Game, Move }
+import ./graded
 import ./hint
 import ./sketch
 
@@ -44,7 +45,7 @@ test "u takes back a move, and r all of them" {
   expect screen_after("sdu") == screen_after("s")
   expect screen_after("sduuu") == screen_after("")
   expect words_after("2s r")
-    == words_after("2").replace(rides.all[1].advice, "Back to the start. Press u to undo that.")
+    == words_after("2").replace(rides.named[1].advice, "Back to the start. Press u to undo that.")
 }
 
 test "a number boards that ride" { expect screen_after("s7").contains("7. The Grand Gallop") }
@@ -56,7 +57,9 @@ fn words_after(keys: Str, size: (Int, Int) = (80, 24)) -> Text {
 
 fn unwrapped(screen: Str) -> Text { screen.replace("\n", " ").words().list().join(" ") }
 
-const winning_keys: [Text; ride_count] = [
+type NamedIndex = Int where 0 <= it < named_count
+
+const winning_keys: [Text; named_count] = [
   "sss   ssa     ",
   "a swa sa s s    ",
   "ss s   w \rdd sss",
@@ -171,7 +174,7 @@ test "? brings the poster back, and no move is made behind it" {
 
 // A hint is left to the other tests, since on the last ride it takes too long to ask for many.
 test "any keys can be drawn at any size" (choices: List<u8>, columns: u8, rows: u8) {
-  keys = "wasdsd  \rur?1234567"
+  keys = "wasdsd  \rur?1234567np"
   var app = App.new(), session = ui.Session.new((columns / 2, rows / 6))
   for choice in choices.first_items(30) {
     at = choice % keys.size
@@ -189,7 +192,7 @@ test "the longest messages aren't cut short on a narrow terminal" {
   size = each((80, 24), (60, 24), (40, 24))
   expect words_after("5aaaaaa s\r", size).contains("It can't do both.")
   expect words_after("sss   ssa    d", size).contains("or r to ride again.")
-  for index, ride in rides.all {
+  for index, ride in rides.named {
     expect words_after("{index + 1}", size).contains(ride.advice)
   }
 }
@@ -210,7 +213,8 @@ test "a win throws confetti, which clears by itself or with an undo" {
 
 test "a long message doesn't push the outer rings off a small screen" {
   screen = screen_after("6", (40, 14))
-  expect screen.contains("@") and screen.contains(sketch.map_rows(rides.all[5].start()).join("\n"))
+  expect screen.contains("@")
+    and screen.contains(sketch.map_rows(rides.named[5].start()).join("\n"))
 }
 
 // Every place on the map and on the wheel of an 80 by 24 screen is as the game has it.
@@ -237,7 +241,7 @@ fn check_pictures(frame: Frame, position: Game) {
 }
 
 test "the map and the wheel show the game after each move of a win" {
-  index = each(0..ride_count)
+  index = each(0..named_count)
   var app = App.new(), session = ui.Session.new((80, 24))
   for key in "{index + 1}{winning_keys[index]}".chars {
     frame = press(edit session, edit app, "{key}")
@@ -247,7 +251,7 @@ test "the map and the wheel show the game after each move of a win" {
 
 // Random keys seldom reach a lever, so these first go part of the way to a win.
 test "the map and the wheel show the game wherever she strays" (
-  index: rides.RideIndex,
+  index: NamedIndex,
   followed: u8,
   choices: [u8; 6],
 ) {
@@ -354,6 +358,8 @@ test "nothing that she plays by is lost at any size from 40 by 14 up" {
     "5",
     "6",
     "7",
+    "7n",
+    "1ppp",
     "5aaaaaa s\r",
     "7ds s\r",
     "1sss   ssa    d",
@@ -384,6 +390,7 @@ test "the poster keeps its rules and its keys at any size from 40 by 14 up" {
     for rows in 14..=26 {
       shown = words_after("?", (columns, rows))
       expect not shown.contains("…") and shown.contains("Levers")
+      expect shown.contains("n p next or previous ride")
       expect shown.contains("help, quit") and shown.contains("Press space to ride.")
     }
   }
@@ -399,7 +406,7 @@ test "a jam among five levers blames just the two that disagree" {
 
 // These are the narrowest screens that give a message four, three and two rows.
 test "all that's said on the way to a win fits on a short screen" {
-  index = each(0..ride_count)
+  index = each(0..named_count)
   var app = App.new(), session = ui.Session.new((each(40, 60, 80), 14))
   for key in "{index + 1}{winning_keys[index]}".chars {
     frame = press(edit session, edit app, "{key}")
@@ -408,7 +415,7 @@ test "all that's said on the way to a win fits on a short screen" {
 }
 
 test "once she has every plume, the message says whether she's on gold, or if there's any" {
-  index = each(0..ride_count)
+  index = each(0..named_count)
   var app = App.new(), session = ui.Session.new((80, 24))
   for key in "{index + 1}{winning_keys[index]}".chars {
     shown = unwrapped(press(edit session, edit app, "{key}").text())
@@ -437,11 +444,11 @@ test "advice about a lever isn't repeated once the lever has moved" {
 
 // Each ride's advice is written for the gears that it starts with.
 test "while plumes are missing, the advice is given just if the gears are as they started" (
-  index: rides.RideIndex,
+  index: NamedIndex,
   choices: [u8; 6],
 ) {
   set_time_limit(120s)
-  ride = rides.all[index]
+  ride = rides.named[index]
   strays = choices.map(choice => "wasd \ru".char_list()[choice % 7])
   route = winning_keys[index]
   for followed in 0..route.size {
@@ -493,7 +500,7 @@ fn check_hinted_undos(frame: Frame, edit session: ui.Session, edit app: App) {
 }
 
 test "wherever she strays, the presses that a hint asks for go back just far enough to win" (
-  index: rides.RideIndex,
+  index: NamedIndex,
   followed: u8,
   choices: [u8; 8],
 ) {
@@ -586,7 +593,7 @@ test "a lost ride is kept, and its hint counts from the latest restart" {
   check_shows(lost, ["The tune is over"])
   expect screen_after("{lost}ru") == screen_after(lost)
   check_shows("{lost}ruh", ["Press u 13 times"])
-  check_shows("{lost}ruh2", [rides.all[1].advice])
+  check_shows("{lost}ruh2", [rides.named[1].advice])
   expect screen_after("{lost}ruh2") == screen_after("2")
   check_shows("{lost}ruh21{"u".repeat(13)}h", ["13 left", "you can still win"])
 }
@@ -648,18 +655,18 @@ fn random_keys(edit rng: random.Rng, keys: Str, count: Size) -> Text {
 }
 
 test "whatever is pressed, each ride keeps every position that u hasn't taken back" (
-  first: rides.RideIndex,
+  first: NamedIndex,
   seed: u64,
 ) {
   var rng = random.new(seed)
   route = winning_keys[first]
-  second = rng.below(ride_count)
+  second = rng.below(named_count)
   typed = route[..rng.below(route.size + 1)]
     + random_keys(edit rng, "wasd \rurr{first + 1}{second + 1}", 24)
   undos = "u".repeat(typed.size)
 
   var app = App.new(), session = ui.Session.new((40, 14))
-  var trails: List<Trail> = rides.all.map(ride => [Stop { game: ride.start() }]), shown = 0
+  var trails: List<Trail> = rides.named.map(ride => [Stop { game: ride.start() }]), shown = 0
   for key in "{first + 1}{typed}{second + 1}{undos}{first + 1}{undos}".chars {
     session.send_keys("{key}")
     frame = frame_of(edit session, edit app)
@@ -810,4 +817,58 @@ test "following the hints scores par on all seven, and then points to more rides
   expect unwrapped(render(edit session, edit app)).contains(
     "On the very last note, in all her plumes, the ostrich overtakes! Score 19, par 19. All seven won! Press g for more rides."
   )
+}
+
+test "100 follows 7, and 1 follows 399" {
+  check_shows("7n", ["100. Gentle"])
+  check_shows("7np", ["7. The Grand Gallop"])
+  check_shows("7np1p", ["399. Grand"])
+  expect screen_after("7np1p?N") == screen_after("1")
+}
+
+test "n goes through every new ride, with its number and its par, and p goes back" {
+  set_time_limit(120s)
+  var app = App.new(), session = ui.Session.new(each((40, 14), (80, 14), (80, 24)))
+  var screens = List<Text>()
+  screens.push(press(edit session, edit app, "7").text())
+  for number in 100..=399 {
+    frame = press(edit session, edit app, "n")
+    screen = frame.text()
+    expect screen.contains("{number}. {["Gentle", "Geared", "Grand"][number / 100 - 1]}")
+    expect unwrapped(screen).contains("Par is {app.ride().par} steps and pulls. Waiting is free.")
+    expect sketch.map_rows(graded.all[number - 100].start()).all(row => screen.contains(row))
+    check_readouts(frame, app)
+    screens.push(screen)
+  }
+
+  for screen in reverse screens[..300] {
+    expect press(edit session, edit app, "p").text() == screen
+  }
+}
+
+test "following the hints wins a new ride at par, and lights its star and no other" {
+  number = each(100, 199, 200, 299, 300, 399)
+  var app = App.new(), session = ui.Session.new((80, 24))
+  start = press(edit session, edit app, "7" + "n".repeat(number - 99)).text()
+  par = app.ride().par
+  expect start.contains("{number}. G") and start.contains("Par is {par} steps")
+  expect stars_in(start) == "☆"
+
+  won = follow_hints(edit session, edit app)
+  expect won.contains("overtakes! Score {par}, par {par}. Press n for another ride.")
+  for keys in ["", "rnp"] {
+    expect stars_in(press(edit session, edit app, keys).text()) == "★"
+  }
+
+  expect stars_in(press(edit session, edit app, "7nn").text()) == "☆"
+  expect stars_in(press(edit session, edit app, "1").text()) == "☆☆☆☆☆☆☆"
+}
+
+// The last word of the title's row.
+fn stars_in(screen: Str) -> Text { screen.lines()[0].words().last() else panic("{screen}") }
+
+test "a new ride keeps its own position, moves and message" {
+  keys = "7n" + each(" ", " h", " r", "\r")
+  expect screen_after(keys + each("n p", "p n", "1s7n")) == screen_after(keys)
+  expect screen_after("{keys}n pu") == screen_after("{keys}u")
 }

@@ -5,6 +5,7 @@ import ./game { Game, Move, Refusal }
 import ./gears { Amount, Clash, Demand, Gear }
 import ./hint { Hint }
 import ./look { lever_name }
+import ./rides { named_count }
 
 pub fn message(app: App) -> Text {
   match app.notice() {
@@ -119,20 +120,23 @@ fn ending(app: App) -> Text {
     return "{loss_text(app.game())} Press u to take back a move, or r to ride again."
   }
 
-  next = if app.has_won.all(is_won => is_won) {
-    "All seven won! Press g for more rides."
+  next = if not rides.is_named(app.ride_index) {
+    "Press n for another ride."
+  } else if next_named_ride(app) is some(index) {
+    "Press {rides.number_of(index)} for another ride."
   } else {
-    "Press {next_ride(app) + 1} for another ride."
+    "All seven won! Press g for more rides."
   }
 
   score = "Score {app.score()}, par {app.ride().par}."
   "On the very last note, in all her plumes, the ostrich overtakes! {score} {next}"
 }
 
-// The first ride after this one that hasn't been won, going round to the start if need be.
-fn next_ride(app: App) -> Int {
-  later = app.has_won[app.ride_index..].find(false).map(steps => app.ride_index + steps)
-  later else app.has_won.find(false) else panic("every ride is won")
+// The first of the seven after this one that hasn't been won, going round to the start if need be.
+fn next_named_ride(app: App) -> Int? {
+  has_won = app.has_won[..named_count]
+  later = has_won[app.ride_index..].find(false).map(steps => app.ride_index + steps)
+  later else has_won.find(false)
 }
 
 fn loss_text(position: Game) -> Text {
