@@ -27,7 +27,26 @@ type Progress {
   notice: Notice = :nothing,
 }
 
-type ProgressByRide = List<Progress> where it.size == ride_count
+fn Progress.play(edit self, move: Move) {
+  before = @position
+  if @position.game.play(move) is some(refusal) {
+    @notice = :refused(refusal)
+    return
+  }
+
+  if move is :step(_) | :pull { @position.score += 1 }
+  after = @position.game
+  @notice = match after.carousel.tile_at(after.ostrich) {
+    :plume(plume) if before.game.missing.has(plume) => :gathered(plume)
+    :lever(lever) if move is :pull => :pulled(lever)
+    else => :nothing
+  }
+
+  @history.push(before)
+}
+
+// The event loop copies the session for each key and frame, and shouldn't copy every ride with it.
+type ProgressByRide = List<Frozen<Progress>> where it.size == ride_count
 
 pub type App {
   // The ride that's on screen.
@@ -68,7 +87,8 @@ spec fn loses_nothing(before: Progress, after: Progress) -> Bool {
 }
 
 pub fn App.new() -> App {
-  progress = rides.all.map(ride => Progress { position: Position { game: ride.start() } })
+  progress =
+    rides.all.map(ride => Frozen.of(Progress { position: Position { game: ride.start() } }))
   App { ride_index: 0, progress, is_poster_up: true }
 }
 
@@ -128,22 +148,9 @@ pub fn App.play(edit self, move: Move) {
           and @game().outcome() == :won))
   }
 
-  edit current = @progress[@ride_index]
-  before = current.position
-  if current.position.game.play(move) is some(refusal) {
-    current.notice = :refused(refusal)
-    return
-  }
+  @progress[@ride_index].edit_value(current => current.play(move))
+  if @notice() is :refused(_) { return }
 
-  if move is :step(_) | :pull { current.position.score += 1 }
-  after = current.position.game
-  current.notice = match after.carousel.tile_at(after.ostrich) {
-    :plume(plume) if before.game.missing.has(plume) => :gathered(plume)
-    :lever(lever) if move is :pull => :pulled(lever)
-    else => :nothing
-  }
-
-  current.history.push(before)
   @frames_left = frames_per_turn
   if @game().outcome() is :won {
     @has_won[@ride_index] = true
@@ -165,10 +172,12 @@ pub fn App.restart(edit self) {
   claim @has_won == old @has_won and @ride_index == old @ride_index
 
   start = @ride().start()
-  edit current = @progress[@ride_index]
-  if current.position.game.beats_left == start.beats_left { return }
-  current.history.push(replace(edit current.position, Position { game: start }))
-  current.notice = :restarted
+  if @game().beats_left == start.beats_left { return }
+  @progress[@ride_index].edit_value(current => {
+    current.history.push(replace(edit current.position, Position { game: start }))
+    current.notice = :restarted
+  })
+
   @stop_animating()
 }
 
@@ -181,10 +190,13 @@ pub fn App.undo(edit self) {
 
   claim @has_won == old @has_won and @ride_index == old @ride_index
 
-  edit current = @progress[@ride_index]
-  current.position = current.history.pop() else return
-  current.notice = :nothing
-  @stop_animating()
+  is_undone = @progress[@ride_index].edit_value(current => {
+    current.position = current.history.pop() else return false
+    current.notice = :nothing
+    true
+  })
+
+  if is_undone { @stop_animating() }
 }
 
 pub fn App.ask_for_hint(edit self) {
@@ -197,7 +209,7 @@ pub fn App.ask_for_hint(edit self) {
   if @game().outcome() is :won or @notice() is :hinted(_) { return }
   earlier = @history().map(position => position.game)
   found = hint.find(earlier, @game()) else panic("every ride can be won from its start")
-  @progress[@ride_index].notice = :hinted(found)
+  @progress[@ride_index].edit_value(current => { current.notice = :hinted(found) })
 }
 
 pub fn App.is_animating(self) -> Bool { @frames_left > 0 or @cheer_frames_left > 0 }
