@@ -4,6 +4,7 @@ import ./carousel { Plume }
 import ./game { Game, Move, Refusal }
 import ./hint { Hint }
 import ./history { History, Position }
+import ./question { Digit, Question }
 import ./rides { Ride, RideIndex, ride_count }
 import ./scene { Scene }
 
@@ -56,6 +57,8 @@ pub type App {
   frames_left: Size = 0,
   cheer_frames_left: Size = 0,
   pub is_poster_up: Bool = false,
+  // It's there while the player is being asked for a ride's number.
+  pub readonly question: Question? = none,
   pub readonly has_won: [Bool; ride_count] = [false; ride_count],
 }
   // What's done on one ride never changes another.
@@ -84,6 +87,11 @@ spec fn is_unmoved(before: Progress, after: Progress) -> Bool {
 spec fn loses_nothing(before: Progress, after: Progress) -> Bool {
   is_unmoved(before, after)
     or after.history.positions() == before.history.positions() + [before.position]
+}
+
+// Every ride has the same position, moves, message and star.
+pub spec fn App.has_same_rides(self, other: App) -> Bool {
+  @progress == other.progress and @has_won == other.has_won
 }
 
 pub fn App.new() -> App {
@@ -117,6 +125,30 @@ pub fn App.board(edit self, index: RideIndex) {
 pub fn App.board_next(edit self) { @board((@ride_index + 1) % ride_count) }
 
 pub fn App.board_previous(edit self) { @board((@ride_index - 1).floor_mod(ride_count)) }
+
+pub fn App.ask_for_ride(edit self) {
+  @is_poster_up = false
+  @question = Question.new()
+}
+
+pub fn App.type_digit(edit self, digit: Digit) {
+  if edit @question is some(asked) { asked.add(digit) }
+}
+
+pub fn App.erase_digit(edit self) {
+  if edit @question is some(asked) { asked.erase() }
+}
+
+pub fn App.answer_question(edit self) {
+  asked = @question.take() else return
+  match asked.answer() {
+    :ride(index) => @board(index)
+    :no_ride(number) => @question = Question.new(refused: number)
+    :canceled => {}
+  }
+}
+
+pub fn App.cancel_question(edit self) { @question = none }
 
 pub fn App.play(edit self, move: Move) {
   // The rules are asked about this move and no other, and they alone can refuse it.

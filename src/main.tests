@@ -69,3 +69,14 @@ test "it says so if there's no terminal" {
   Terminal.attached = false
   expect main() == 1 and Log.lines.any(line => line.contains("can't use the terminal"))
 }
+
+test "q and Ctrl-C quit while it asks for a ride" {
+  run_as_written()
+  (key, status) = each(("q", 0), ("Q", 0), ("\x03", 130))
+  Stdin.after(1s, "g2")
+  Stdin.after(2s, key)
+  expect main() == status
+
+  // The output has a move of the cursor between the question's words.
+  expect Stdout.out.contains("100-399):")
+}

@@ -40,7 +40,7 @@ const keys: List<(Text, Text)> = [
   ("space", "wait a beat"),
   ("enter", "pull the lever she's on"),
   ("u  r  h", "undo, restart, hint"),
-  ("n  p", "next or previous ride"),
+  ("n  p  g", "next, previous, go to ride"),
   ("1-7  ?  q", "choose a ride, help, quit"),
 ]
 

@@ -30,12 +30,22 @@ pub type RideIndex = Int where 0 <= it < ride_count
 // In the order of their numbers.
 pub const all: List<Ride> = named + graded.all
 
+pub const valid_numbers: Text = "1-{named_count} or {first_number}-{last_number}"
+
 pub fn is_named(index: RideIndex) -> Bool { index < named_count }
 
 pub fn number_of(index: RideIndex) -> Int {
   claim result is 1..=7 | 100..=399
 
   if is_named(index) { index + 1 } else { first_number + index - named_count }
+}
+
+pub fn index_of(number: Int) -> RideIndex? {
+  claim (result is not none) == (number is 1..=7 | 100..=399)
+  claim every index: RideIndex { (result == some(index)) == (number_of(index) == number) }
+
+  if 1 <= number <= named_count { return number - 1 }
+  if first_number <= number <= last_number { named_count + number - first_number } else { none }
 }
 
 // Rides 1 to 7, which were made by hand, from the gentlest to the hardest.

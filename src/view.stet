@@ -35,12 +35,26 @@ fn show_in_window(edit app: App, columns: Size, rows: Size, is_shaded: Bool) {
   // No key changes a ride while the window is too small to show it.
   claim if columns < 40 or rows < 14 { app == old app }
 
+  // Nothing that's pressed while choosing a ride changes any ride.
+  claim if old app.question is not none { app.has_same_rides(old app) }
+
   if columns < layout.min_columns or rows < layout.min_rows {
     ask_for_room()
     return
   }
 
-  if app.is_poster_up { show_poster(edit app) } else { show_ride(edit app, columns, is_shaded) }
+  if app.question is not none {
+    show_ride(edit app, columns, is_shaded)
+    handle_question_keys(edit app)
+    return
+  }
+
+  if app.is_poster_up {
+    show_poster(edit app)
+  } else {
+    show_ride(edit app, columns, is_shaded)
+    handle_ride_keys(edit app)
+  }
 
   for index in 0..named_count {
     if is_typed(Char('1' + u8(index))) { app.board(index) }
@@ -48,6 +62,7 @@ fn show_in_window(edit app: App, columns: Size, rows: Size, is_shaded: Bool) {
 
   if is_typed('n') { app.board_next() }
   if is_typed('p') { app.board_previous() }
+  if is_typed('g') { app.ask_for_ride() }
   if is_typed('?') { app.is_poster_up = not app.is_poster_up }
 }
 
@@ -81,12 +96,11 @@ fn show_ride(edit app: App, columns: Size, is_shaded: Bool) {
     key_line(columns)
   })
 
-  // Keys never wait for the rings to settle.
-  handle_keys(edit app)
   if app.is_animating() and ui.every("turn", frame_time) { app.next_frame() }
 }
 
-fn handle_keys(edit app: App) {
+// Keys never wait for the rings to settle.
+fn handle_ride_keys(edit app: App) {
   if ui.is_pressed(:up) or is_typed('w') { app.play(:step(:inward)) }
   if ui.is_pressed(:down) or is_typed('s') { app.play(:step(:outward)) }
   if ui.is_pressed(:left) or is_typed('a') { app.play(:step(:backward)) }
@@ -96,6 +110,16 @@ fn handle_keys(edit app: App) {
   if is_typed('u') or is_backspace_pressed() { app.undo() }
   if is_typed('h') { app.ask_for_hint() }
   if is_typed('r') { app.restart() }
+}
+
+fn handle_question_keys(edit app: App) {
+  for digit in 0..=9 {
+    if is_typed(Char('0' + u8(digit))) { app.type_digit(digit) }
+  }
+
+  if is_backspace_pressed() { app.erase_digit() }
+  if ui.is_pressed(:enter) { app.answer_question() }
+  if ui.is_pressed(:escape) { app.cancel_question() }
 }
 
 // A letter counts in either case, since Caps Lock may be on.
@@ -249,7 +273,9 @@ fn legend_line(entries: [(look.Cell, Str)]) {
 }
 
 fn message_lines(app: App, rows: Size) {
-  style = if app.game().outcome() is :won {
+  style = if app.question is not none {
+    look.plain
+  } else if app.game().outcome() is :won {
     look.golden
   } else if app.notice() is :refused(_) or app.game().outcome() is :lost {
     look.alarmed

@@ -174,7 +174,7 @@ test "? brings the poster back, and no move is made behind it" {
 
 // A hint is left to the other tests, since on the last ride it takes too long to ask for many.
 test "any keys can be drawn at any size" (choices: List<u8>, columns: u8, rows: u8) {
-  keys = "wasdsd  \rur?1234567np"
+  keys = "wasdsd  \rur?1234567npg09"
   var app = App.new(), session = ui.Session.new((columns / 2, rows / 6))
   for choice in choices.first_items(30) {
     at = choice % keys.size
@@ -295,7 +295,8 @@ fn check_readouts(frame: Frame, app: App) {
   screen = frame.text()
   shown = unwrapped(screen)
   position = app.game()
-  expect shown.contains(" {position.beats_left} left") and shown.contains(words.message(app))
+  expect shown.contains(" {position.beats_left} left")
+    and shown.contains(unwrapped(words.message(app)))
 
   plumes = app.ride()
     .start().missing
@@ -360,6 +361,7 @@ test "nothing that she plays by is lost at any size from 40 by 14 up" {
     "7",
     "7n",
     "1ppp",
+    "7g400\r237",
     "5aaaaaa s\r",
     "7ds s\r",
     "1sss   ssa    d",
@@ -385,12 +387,25 @@ test "a wide screen names every key" {
     .contains("arrows step  space wait  enter pull  u undo  h hint  1-7 ride  ? help  q quit")
 }
 
+fn check_lists_keys(shown: Str) {
+  rows: List<Text> = [
+    "↑ ↓ w s step inward or outward",
+    "← → a d step back or forward",
+    "space wait a beat",
+    "enter pull the lever she's on",
+    "u r h undo, restart, hint",
+    "n p g next, previous, go to ride",
+    "1-7 ? q choose a ride, help, quit",
+  ]
+  for row in rows { expect shown.contains(row) }
+}
+
 test "the poster keeps its rules and its keys at any size from 40 by 14 up" {
   for columns in 40..=100 {
     for rows in 14..=26 {
       shown = words_after("?", (columns, rows))
       expect not shown.contains("…") and shown.contains("Levers")
-      expect shown.contains("n p next or previous ride")
+      check_lists_keys(shown)
       expect shown.contains("help, quit") and shown.contains("Press space to ride.")
     }
   }
@@ -724,7 +739,7 @@ test "at every size under 40 by 14, the screen has as much of the request as fit
 // The keys come before the small window has been drawn, as well as after.
 test "no key changes a ride or the help while the window is too small" {
   var app = App.new(), session = ui.Session.new((80, 24))
-  before = press(edit session, edit app, each("", "5ddddss", "1sssh", "1s?")).text()
+  before = press(edit session, edit app, each("", "5ddddss", "1sssh", "1s?", "1sg3")).text()
   kept = copy app
   size = each((80, 13), (39, 24), (0, 0))
   for event in session.active_events() {
@@ -754,7 +769,7 @@ test "the game can be played with Caps Lock on" {
 }
 
 test "every capital does what its small letter does, on every screen" {
-  (keys, size) = each(("1sd", (40, 14)), ("1sd?", (40, 14)), ("1sd", (80, 10)))
+  (keys, size) = each(("1sd", (40, 14)), ("1sd?", (40, 14)), ("1sdg2", (40, 14)), ("1sd", (80, 10)))
   for letter in "abcdefghijklmnopqrstuvwxyz".chars {
     small = "{letter}"
     expect effect_of(small.upper_ascii(), keys, size) == effect_of(small, keys, size)
@@ -849,7 +864,7 @@ test "n goes through every new ride, with its number and its par, and p goes bac
 test "following the hints wins a new ride at par, and lights its star and no other" {
   number = each(100, 199, 200, 299, 300, 399)
   var app = App.new(), session = ui.Session.new((80, 24))
-  start = press(edit session, edit app, "7" + "n".repeat(number - 99)).text()
+  start = press(edit session, edit app, "g{number}\r").text()
   par = app.ride().par
   expect start.contains("{number}. G") and start.contains("Par is {par} steps")
   expect stars_in(start) == "☆"
@@ -871,4 +886,77 @@ test "a new ride keeps its own position, moves and message" {
   keys = "7n" + each(" ", " h", " r", "\r")
   expect screen_after(keys + each("n p", "p n", "1s7n")) == screen_after(keys)
   expect screen_after("{keys}n pu") == screen_after("{keys}u")
+}
+
+const prompt = "Ride (1-7 or 100-399):"
+
+// What follows the question on its row, or none if it isn't being asked.
+fn typed_in(screen: Str) -> Text? {
+  rest = try screen.cut_text(prompt).1
+  rest.cut('\n').0.trim()
+}
+
+test "g takes three digits, drops other keys, and shows that ride as it was left" {
+  var keys = "5ddddssh"
+  left = screen_after(keys)
+  check_shows(keys, ["A ● on", "14 left", "The organ whispers"])
+  keys.add("g24{each("\x7f", "\x08")}379urn ")
+  expect typed_in(screen_after(keys)) == "237" and not screen_after(keys).contains("whispers")
+  keys.add("\r")
+  beats = graded.all[137].tune.size
+  check_shows(keys, ["237. Geared", "{beats} left"])
+  expect screen_after(keys) == screen_after("7" + "n".repeat(138))
+  check_shows("{keys} ", ["237. Geared", "{beats - 1} left"])
+  expect screen_after("{keys} 5") == left
+  expect screen_after("{keys} 5G237\r") == screen_after("{keys} ")
+}
+
+test "a number that's no ride is refused, and the question is asked afresh" {
+  var app = App.new(), session = ui.Session.new((80, 24))
+  before = press(edit session, edit app, "1s").text()
+  expect before.contains("13 left") and unwrapped(before).contains(rides.named[0].advice)
+
+  session.send_keys("g")
+  for (digits, number) in [("400", 400), ("0", 0), ("8", 8), ("99", 99), ("000", 0), ("099", 99)] {
+    screen = press(edit session, edit app, "{digits}\r").text()
+    expect screen.contains("There's no ride {number}.") and typed_in(screen) == ""
+  }
+
+  for keys in ["\x1b", "g\r", "g23\x1b", "g8\r\r", "g2\x7f\x7f\r"] {
+    expect press(edit session, edit app, keys).text() == before
+  }
+
+  expect press(edit session, edit app, "g003\r").text() == screen_after("3")
+}
+
+test "g closes the help, and canceling doesn't bring it back" {
+  expect screen_after("1s?g") == screen_after("1sg")
+    and screen_after("1s?g\r") == screen_after("1s")
+}
+
+test "a small window keeps the question, and drops its keys" {
+  var app = App.new(), session = ui.Session.new((80, 24))
+  _ = press(edit session, edit app, "1g3")
+  session.resize((80, 10))
+  expect unwrapped(press(edit session, edit app, "9\r").text()) == request
+  session.resize((40, 14))
+  expect typed_in(render(edit session, edit app)) == "3"
+
+  frame = press(edit session, edit app, "00\r")
+  expect frame.text().contains("300. Grand")
+  expect frame.text().contains(sketch.map_rows(graded.all[200].start()).join("\n"))
+  check_readouts(frame, app)
+  check_lists_keys(unwrapped(press(edit session, edit app, "?").text()))
+}
+
+test "while it asks, any key but a digit, Backspace, Enter, Esc and q is dropped" {
+  var app = App.new(), session = ui.Session.new((40, 14))
+  _ = press(edit session, edit app, "5ddddssg2")
+  kept = copy app
+  printable = List.filled_by(95, index => "{Char(' ' + u8(index))}")
+  for key in printable + ["\t", "\x1b[A", "\x1b[B", "\x1b[C", "\x1b[D", "\x1b[3~", "\x1bs"] {
+    if "0123456789qQ".contains(key) { continue }
+    _ = press(edit session, edit app, key)
+    expect app == kept and not session.has_quit()
+  }
 }

@@ -5,9 +5,12 @@ import ./game { Game, Move, Refusal }
 import ./gears { Amount, Clash, Demand, Gear }
 import ./hint { Hint }
 import ./look { lever_name }
+import ./question { Question }
 import ./rides { named_count }
 
 pub fn message(app: App) -> Text {
+  if app.question is some(asked) { return question_text(asked) }
+
   match app.notice() {
     :refused(refusal) => refusal_text(app, refusal)
     :hinted(advice) => "The organ whispers: {hint_text(advice)}"
@@ -17,6 +20,11 @@ pub fn message(app: App) -> Text {
     :restarted => "Back to the start. Press u to undo that."
     :nothing => situation(app)
   }
+}
+
+fn question_text(asked: Question) -> Text {
+  prompt = "Ride ({rides.valid_numbers}): {asked.digits.map(digit => "{digit}").join("")}"
+  if asked.refused is some(number) { "There's no ride {number}.\n{prompt}" } else { prompt }
 }
 
 pub fn signed(amount: Amount) -> Text {
