@@ -1,16 +1,22 @@
-// ostrich
+// ostrich [--ride NUMBER]
 //
 // Runs the game on the terminal until the player quits.
 import cli
 import io
 import screen_io { ScreenIo }
+import system
 import terminal
 import extra/term_ui as ui
 import ./app { App }
+import ./rides
 import ./view
 
 // Steps a carved ostrich across a carousel, to pass the lead horse as the tune ends.
-data Options is cli.Cli {}
+data Options {
+  ride: cli.AnyText?,  // start on this ride, 1-7 or 100-399
+}
+
+Options is cli.Cli { ride as "--ride NUMBER" }
 
 // How long the program has to finish after a signal such as SIGTERM.
 const time_to_stop = 5s
@@ -29,9 +35,25 @@ fn run_on_screen(edit app: App) -> ui.Ending {
   ending
 }
 
+fn ride_numbered(text: Str) -> rides.RideIndex? {
+  rides.index_of(try Int.of(try text.parse_digits(10)))
+}
+
+fn report_no_ride() -> u8 {
+  cli.report(cli.invalid("ostrich", "--ride has to be {system.unquoted_line(rides.valid_numbers)}"))
+}
+
 fn main() -> u8 {
-  _ = cli.read<Options>("ostrich") catch e { return cli.report(e) }
+  options = cli.read<Options>("ostrich") catch e {
+    return if e.reason is :missing_value { report_no_ride() } else { cli.report(e) }
+  }
+
   var app = App.new()
+  if options.ride is some(given) {
+    index = ride_numbered(given.text()) else return report_no_ride()
+    app.board(index)
+  }
+
   ending = run_on_screen(edit app) catch e {
     return io.report(1, "ostrich: can't use the terminal: {e}")
   }

@@ -80,3 +80,27 @@ test "q and Ctrl-C quit while it asks for a ride" {
   // The output has a move of the cursor between the question's words.
   expect Stdout.out.contains("100-399):")
 }
+
+test "--ride starts on that ride, without the poster" {
+  run_as_written()
+  (number, title) = each(
+    ("4", "4. The Missing Floor"),
+    ("007", "7. The Grand Gallop"),
+    ("100", "100. Gentle"),
+    ("237", "237. Geared"),
+    ("399", "399. Grand"),
+  )
+  Env.arguments = ["--ride", number]
+  Stdin.after(1s, "q")
+  expect main() == 0
+  expect Stdout.out.contains(title) and not Stdout.out.contains("OSTRICH")
+}
+
+test "--ride with anything else gives the valid numbers, and leaves the terminal alone" {
+  run_as_written()
+  value =
+    each("", "=", " 0", " 8", " 99", " 400", " x", " -3", " +3", " 3.0", " 99999999999999999999")
+  Env.arguments = "--ride{value}".words().map(word => "{word}")
+  expect main() == 2 and Log.lines.any(line => line.contains("1-7 or 100-399"))
+  expect Stdout.out.is_empty() and Terminal.mode is :normal
+}
