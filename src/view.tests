@@ -960,3 +960,96 @@ test "while it asks, any key but a digit, Backspace, Enter, Esc and q is dropped
     expect app == kept and not session.has_quit()
   }
 }
+
+// A plain model of choosing: the number of the ride on screen, and the digits typed if g is asking.
+data Chooser { number: Int = 1, typed: Text? = none }
+
+// Returns whether the key goes on to the ride.
+fn Chooser.press(edit self, key: Char) -> Bool {
+  typed = @typed else {
+    match key {
+      '1'..='7' => @number = Int(key) - Int('0')
+      'n' => @number = match @number {
+        7 => 100
+        399 => 1
+        else => @number + 1
+      }
+      'p' => @number = match @number {
+        100 => 7
+        1 => 399
+        else => @number - 1
+      }
+      'g' => @typed = ""
+      else => return true
+    }
+
+    return false
+  }
+
+  match key {
+    '0'..='9' => @typed = "{typed}{key}".first_bytes(3)
+    '\x7f' => @typed = typed.first_bytes(max(typed.size - 1, 0))
+    '\x1b' => @typed = none
+    '\r' => match typed.to_int() {
+      some(number) if number is 1..=7 | 100..=399 => self = Chooser { number }
+      some(_) => @typed = ""
+      none => @typed = none
+    }
+    else => {}
+  }
+
+  false
+}
+
+test "however rides are chosen, each keeps its own positions and scores" (seed: u64) {
+  set_time_limit(120s)
+  var rng = random.new(seed), keys = ""
+  for _ in 0..12 {
+    keys.add(["1", "7", "g100\r", "g399\r"][rng.below(4)])
+    keys.add(random_keys(edit rng, "wasd \rurnp", 8) + "g")
+    keys.add(random_keys(edit rng, "00112233456789\x7f\r\r\x1bs urhnpg", rng.below(7)) + "\x1b")
+  }
+
+  var app = App.new(), session = ui.Session.new((40, 14))
+  var chooser = Chooser {}, trails = Map<Int, Trail>()
+  for key in "1{keys}".chars {
+    session.send_keys("{key}")
+    frame = frame_of(edit session, edit app)
+    is_for_ride = chooser.press(key)
+    number = chooser.number
+    ride = if number <= 7 { rides.named[number - 1] } else { graded.all[number - 100] }
+    edit trail = trails.get_or_insert(number, [Stop { game: ride.start() }])
+    if is_for_ride { follow(edit trail, key) }
+
+    expect app.game() == latest(trail).game and typed_in(frame.text()) == chooser.typed
+    expect app.score() == latest(trail).moves.count(move => move is not :wait)
+    check_readouts(frame, app)
+  }
+}
+
+// The fewest keys that end with a lever's refusing to move.
+fn keys_to_jam(start: Game) -> Text {
+  var queue = Deque<(Game, Text)>(), seen = Set<Game>()
+  queue.push_back((start, ""))
+  loop {
+    (position, keys) = queue.pop_front() else panic("she can't reach a jam")
+    for key in "wasd \r".chars {
+      var next = copy position
+      refusal = next.play(move_for(key) else panic("it isn't a move"))
+      if refusal is some(:jammed(_)) { return "{keys}{key}" }
+      if refusal is none and seen.add(next) { queue.push_back((next, "{keys}{key}")) }
+    }
+  }
+}
+
+test "a jam on each Grand ride is explained in full on a short screen" {
+  number = each(300..400)
+  var app = App.new(), session = ui.Session.new((40, 14))
+  session.send_keys("g{number}\r{keys_to_jam(graded.all[number - 100].start())}")
+  for columns in [40, 60, 80] {
+    session.resize((columns, 14))
+    frame = frame_of(edit session, edit app)
+    expect unwrapped(frame.text()).contains("It can't do both.")
+    check_readouts(frame, app)
+  }
+}
