@@ -3,7 +3,6 @@
 // Whole screens are tested in src/view.tests.
 import exec
 import net
-import settings
 import tasks
 import extra/tui
 
@@ -23,8 +22,8 @@ fn type_on_last_ride(terminal: net.Conn, edit screen: tui.Pane, keys: Str) {
   wait_for(terminal, edit screen, "7. The Grand Gallop")
 }
 
-fn main() {
-  program = settings.program("PROGRAM") else panic("PROGRAM isn't set")
+// Starts the program on an 80 by 24 terminal, lets `play` use it, and then quits it.
+fn run<E>(command: Command, play: fn(net.Conn, edit tui.Pane) fails E) {
   options = exec.Start {
     input: :terminal,
     output: :terminal,
@@ -33,10 +32,18 @@ fn main() {
     input_permit: exec.any_input(),
   }
 
-  // To pass arguments, write "{program} ARG" in place of `program`.
-  :started(child) = exec.start(program, options) else panic("it didn't start")
+  :started(child) = exec.start(command, options) else panic("it didn't start")
   terminal = Exec.stream(child, :input) else panic("it has no terminal")
   var screen = tui.Pane.new(80, 24, 0)
+  play(terminal, edit screen)
+  terminal.add("q".bytes)
+
+  // Read to the end, since it can't end while the terminal's buffer is full.
+  while tasks.limit_waits(10s, () => terminal.next()) is not none {}
+  if not exec.wait_for_end(child) is :exited(0) { panic("it didn't end cleanly") }
+}
+
+fn play_named_rides(terminal: net.Conn, edit screen: tui.Pane) {
   wait_for(terminal, edit screen, "THE OSTRICH OVERTAKES")
   terminal.add(" sss   ssa     ".bytes)
   wait_for(terminal, edit screen, "the ostrich overtakes!")
@@ -61,10 +68,41 @@ fn main() {
   }
 
   wait_for(terminal, edit screen, "27 left")
+}
 
-  terminal.add("q".bytes)
+fn expect_within_a_second(terminal: net.Conn, edit screen: tui.Pane, keys: Str, text: Str) {
+  started = Clock.monotonic()
+  terminal.add(keys.bytes)
+  wait_for(terminal, edit screen, text)
+  taken = Clock.monotonic() - started
+  if taken >= 1s { panic("it took {taken} to show {screen.frame(0).text()}") }
+}
 
-  // Read to the end, since it can't end while the terminal's buffer is full.
-  while tasks.limit_waits(10s, () => terminal.next()) is not none {}
-  if not exec.wait_for_end(child) is :exited(0) { panic("it didn't end cleanly") }
+// The first hint of a ride is its longest.
+fn visit_new_rides(terminal: net.Conn, edit screen: tui.Pane) {
+  for number in reverse 100..400 {
+    expect_within_a_second(terminal, edit screen, "g{number}\r", "{number}. G")
+    wait_for(terminal, edit screen, "Waiting is free.")
+    expect_within_a_second(terminal, edit screen, "h", "you can still win")
+  }
+}
+
+fn main() {
+  program = Env.get("PROGRAM") else panic("PROGRAM isn't set")
+  run("{program}", play_named_rides)
+
+  var started_on = ""
+  run("{program} --ride 237", (terminal, edit screen) => {
+    expect_within_a_second(terminal, edit screen, "", "q quit")
+    started_on = screen.frame(0).text()
+    visit_new_rides(terminal, edit screen)
+  })
+
+  // Another run, which opens other rides first, shows the same ride 237.
+  run("{program}", (terminal, edit screen) => {
+    expect_within_a_second(terminal, edit screen, "", "THE OSTRICH OVERTAKES")
+    terminal.add("p g236\r hg237\r".bytes)
+    wait_for(terminal, edit screen, "237. Geared")
+    wait_for(terminal, edit screen, started_on)
+  })
 }
