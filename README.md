@@ -2,10 +2,15 @@
 
 A puzzle for the terminal. A wooden ostrich has come loose on a carousel of seven geared rings, and
 after each of her moves every ring turns by its own amount. Gather her plumes, and pass the lead
-horse on the tune's last beat, from a ring beside his. There are seven rides.
+horse on the tune's last beat, from a ring beside his. There are seven rides to learn on, and three
+hundred more: Gentle from 100, Geared from 200 and Grand from 300 to 399.
+
+Your score is the number of steps and pulls that you took, and waiting is free. A ride's par is the
+lowest score that wins it.
 
     stet build
     tmp/main
+    tmp/main --ride 237
 
 It's best at 80 by 24 or larger, with 256 colors or more. Under 40 by 14 it asks for a larger window,
 and waits. The wheel shows the carousel from above. The map beside it shows the same rings unrolled
@@ -21,6 +26,8 @@ around her, and that's the way the arrows point. Capitals work as small letters 
 | u or Backspace | Take back a move or a restart |
 | h | Show a winning move, or how many moves to take back |
 | 1 to 7 | Show that ride, as you left it |
+| n, p | Show the next ride, or the one before |
+| g | Go to any ride. Type its number and press Enter, or Esc to cancel |
 | ?, q | Show the help, or quit. Nothing is saved between runs |
 
 | Mark | What it is |
@@ -52,7 +59,13 @@ around her, and that's the way the arrows point. Capitals work as small letters 
 - Undo brings back the position before the ride's latest move or restart, and stays on that ride.
   Moving, restarting, choosing a ride and asking for a hint never discard a move, and the last two
   change no position. A restart does nothing if no beat has been played.
+- Each step and pull adds one to the score, and a wait or a refused move adds nothing. A restart sets
+  it to 0, and undo brings back the score along with the position.
 - Nothing that's done on one ride changes another.
+- While g asks for a number, no key changes any ride's position, moves, score, hint or star.
+- Each of the numbers 1 to 7 and 100 to 399 stands for one ride, and no other number does. The question
+  holds at most three digits, and reads them as the number that they spell. Typing them, and showing
+  that ride, are only tested.
 - A move earns a star just when it wins, and undoing, restarting or changing rides takes none away.
 - A hint stays with its ride, is cleared as soon as that ride's position changes, and isn't searched
   for again while it shows.
@@ -62,20 +75,28 @@ around her, and that's the way the arrows point. Capitals work as small letters 
 ## What's only tested
 - Starting the chosen ride from its plan. The proofs start from the carousel that was read.
 - That every ride can be won, and that those with levers need them.
+- That each of rides 100 to 399 fits its grade and has its own pattern. Its pulls and jams are found by
+  going through every position that can be reached.
+- That a number always gives the same ride. They're fixed when the program is built, and a test holds
+  a fingerprint of all three hundred.
+- That par is exact. On all 307 rides, following the hints scores it, and a plain search of every
+  position finds no win that scores less.
 - That a hint begins a win with the fewest steps and pulls. The search is compared with a plain one
-  at every position that can be reached on all seven rides, and on small random rides. How far a
+  at every position that can be reached on all 307 rides, and on small random rides. How far a
   hint says to go back is checked after random moves, on both, and on the first three rides after
   restarts and visits to another ride.
-- That each key does the right thing to the right ride. Random moves, restarts, undos and digits are
-  compared with a plain model.
+- That each key does the right thing to the right ride. Random moves, restarts, undos, digits, n, p
+  and answers to g are compared with a plain model, scores included.
 - That the swings, leaps, pulls, jams and winning sides that a ride's advice speaks of can happen.
 - The map and the wheel. At 80 by 24, each place's mark and its gold are compared with a plain
   sketch after every move of a win on each ride, and after random moves off those routes.
-- That a small terminal loses nothing that she plays by. Each ride's start, two jams, a win, a loss
-  and a hint are drawn at every size from 40 by 14 to 82 by 26. The rows that the panel is given are
-  proved to fit, but not that each part keeps to its rows.
+- That a small terminal loses nothing that she plays by. Nine rides' starts, two jams, a win, a loss,
+  a hint and g's question are drawn at every size from 40 by 14 to 82 by 26. The other rides' starts,
+  and a jam on each Grand ride, are drawn at three sizes. The rows that the panel is given are proved
+  to fit, but not that each part keeps to its rows.
 - That a smaller window shows only the request for a larger one, at every such size up to 82 by 26.
 - That the game keeps up with a key that's held down, and undoes 300 restarts, on the last ride.
-- The keys, the wording and the rest of the screen.
+- That starting, opening each of rides 100 to 399 and getting its first hint each take under a second.
+- `--ride`, the keys, the wording and the rest of the screen.
 
 Indexes and arithmetic that aren't proved safe are checked at run time.
