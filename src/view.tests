@@ -660,7 +660,7 @@ fn follow(edit trail: Trail, key: Char) {
   }
 
   if key == 'r' and latest(trail) != trail[0] { trail.push(trail[0]) }
-  if key == 'u' and trail.size > 1 { _ = trail.pop() }
+  if key is 'u' | '\x7f' and trail.size > 1 { _ = trail.pop() }
 }
 
 // Generated bytes lean toward 0, and would seldom choose the later keys.
@@ -927,6 +927,11 @@ test "a number that's no ride is refused, and the question is asked afresh" {
   }
 
   expect press(edit session, edit app, "g003\r").text() == screen_after("3")
+}
+
+test "Backspace takes back no move while it asks, and does again once the question is gone" {
+  expect screen_after("1sdg2\x7f\x7f\r") == screen_after("1sd")
+  expect screen_after("1sdg\r\x7f") == screen_after("1s")
 }
 
 test "g closes the help, and canceling doesn't bring it back" {
