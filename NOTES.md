@@ -20,6 +20,8 @@ None.
 10. A number gives the same ride on every run and every machine, and that ride fits its grade.
 11. Par is exact: following the hints from the start scores it, and no win scores less.
 12. Nothing that I press while choosing a ride changes any ride's position or moves.
+13. Taking back only ever brings back a position that I was in, with the score that I had there.
+14. One press takes back either waits alone, or a single step, pull or restart.
 
 ## Other rules
 - Each ring has 16 places. Rings are numbered from 1 at the hub.
@@ -44,12 +46,19 @@ None.
   has been played, it does nothing.
 - Undo takes back a restart as it does a move, and then the moves that led there, for any number of
   restarts.
+- If the ride's latest move is a wait, u takes back that wait and every wait straight before it.
+  Backspace takes back just one. With either key, a step, a pull or a restart takes a press of its own.
+- Only a step, a pull or a restart divides two runs of waits, and not once it has been taken back.
+- When u takes back two waits or more, the message is like "Took back 3 waits." Any other undo brings
+  the position's usual message. With nothing to take back, the message stays.
 - All rides are open from the start. A ride's star lasts until the program ends, as nothing is saved.
 - Each letter key does the same as a capital, on every screen.
 - q quits at once, without asking.
 - A ride's opening advice is shown only while its levers stand as they did at the start.
 - A hint is the first move of a win that takes the fewest steps and pulls.
-- Under 80 by 24 the wheel is left out, and the unrolled map remains.
+- If there's no win, a hint gives the fewest presses of u that bring one back in reach, and the number
+  of moves that those take back. So it goes to the start of a run of waits, even if part would do.
+ by 24 the wheel is left out, and the unrolled map remains.
 - From 40 by 14 up, the screen always has the beats left, the plumes, every ring and its amount, every
   lever's state, what the two gears of a jam ask, the whole message, and the keys for help and quitting.
 - With fewer than 40 columns or 14 rows, the screen has only "Make the window at least 40 by 14, or
@@ -58,7 +67,8 @@ None.
 - A short screen may leave out the legend, the map's heading, the tune's notes, the stars and the
   numbers of rides 1 to 7. Under 18 rows the levers may share a row, and then a lever says what it
   does only when she stands on it. No key lists them.
-- Under 60 by 23 the poster gives the rules in short. It lists the same keys at every size.
+- Under 60 by 23 the poster gives the rules in short. It lists the same keys at every size, and says
+  how u and Backspace differ.
 - Starting the program, opening a ride and getting a hint each take under a second.
 
 ### Rides 100 to 399
