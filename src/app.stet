@@ -2,8 +2,8 @@
 // nothing about the screen.
 import ./carousel { Plume }
 import ./game { Game, Move, Refusal }
-import ./hint { Hint }
-import ./history { History, Position }
+import ./hint
+import ./history { History, Position, Rewind, shortest_rewind }
 import ./question { Digit, Question }
 import ./rides { Ride, RideIndex, ride_count }
 import ./scene { Scene }
@@ -11,14 +11,21 @@ import ./scene { Scene }
 const frames_per_turn = 12
 const frames_per_cheer = 60
 
+// How far undo goes if the latest move is a wait.
+pub type Reach = one_wait | run_of_waits
+
+// What a hint tells the player to do.
+pub type Instruction = play(Move) | undo(Rewind)
+
 // What came of the latest key.
 pub type Notice =
   | nothing
   | refused(Refusal)
   | gathered(Plume)
   | pulled(Size)
-  | hinted(Hint)
+  | hinted(Instruction)
   | restarted
+  | took_back_waits(Size)
 
 // How far the player has got on one ride.
 type Progress {
@@ -36,6 +43,7 @@ fn Progress.play(edit self, move: Move) {
   }
 
   if move is :step(_) | :pull { @position.score += 1 }
+  @position.waits = if move is :wait { before.waits + 1 } else { 0 }
   after = @position.game
   @notice = match after.carousel.tile_at(after.ostrich) {
     :plume(plume) if before.game.missing.has(plume) => :gathered(plume)
@@ -213,18 +221,26 @@ pub fn App.restart(edit self) {
   @stop_animating()
 }
 
-pub fn App.undo(edit self) {
+pub fn App.undo(edit self, reach: Reach) {
   claim if (old @history()).is_empty() {
     self == old self
   } else {
-    @history() + [@position()] == old @history() and @notice() is not :hinted(_)
+    count = if reach is :run_of_waits and old @position().waits > 0 {
+      old @position().waits
+    } else {
+      1
+    }
+
+    @history() + [@position()] == (old @history())[..(old @history()).size + 1 - count]
+      and @notice() is not :hinted(_)
   }
 
   claim @has_won == old @has_won and @ride_index == old @ride_index
 
   is_undone = @progress[@ride_index].edit_value(current => {
-    current.position = current.history.pop() else return false
-    current.notice = :nothing
+    moves = if reach is :run_of_waits { current.position.moves_per_press() } else { 1 }
+    for _ in 0..moves { current.position = current.history.pop() else return false }
+    current.notice = if moves > 1 { :took_back_waits(moves) } else { :nothing }
     true
   })
 
@@ -239,9 +255,16 @@ pub fn App.ask_for_hint(edit self) {
   claim if old @notice() is :hinted(_) { hint.find never called and self == old self }
 
   if @game().outcome() is :won or @notice() is :hinted(_) { return }
-  earlier = @history().map(position => position.game)
-  found = hint.find(earlier, @game()) else panic("every ride can be won from its start")
-  @progress[@ride_index].edit_value(current => { current.notice = :hinted(found) })
+  earlier = @history()
+  games = earlier.map(position => position.game)
+  found = hint.find(games, @game()) else panic("every ride can be won from its start")
+  instruction: Instruction = match found {
+    :play(move) => :play(move)
+    // The last press may take back more waits than it has to, but she can wait those again.
+    :undo(moves) => :undo(shortest_rewind(earlier + [@position()], moves))
+  }
+
+  @progress[@ride_index].edit_value(current => { current.notice = :hinted(instruction) })
 }
 
 pub fn App.is_animating(self) -> Bool { @frames_left > 0 or @cheer_frames_left > 0 }

@@ -6,8 +6,30 @@ import ./game { Game }
 
 const batch_size = 100
 
-// The score is the number of steps and pulls that led here from the ride's start.
-pub data Position { game: Game, score: Size = 0 }
+pub data Position {
+  game: Game,
+  // The number of steps and pulls that led here from the ride's start.
+  score: Size = 0,
+  // The number of waits since the latest step, pull or restart.
+  waits: Size = 0,
+}
+
+// How many moves one press of u takes back from here.
+pub fn Position.moves_per_press(self) -> Size { max(@waits, 1) }
+
+// Some presses of u, and the moves that they take back between them.
+pub data Rewind { presses: Size, moves: Size }
+
+// The fewest presses that go back at least `needed` moves from the last position of `trail`.
+pub fn shortest_rewind(trail: [Position], needed: Size) -> Rewind {
+  var presses: Size = 0, moves: Size = 0
+  while moves < needed {
+    moves += trail[trail.size - 1 - moves].moves_per_press()
+    presses += 1
+  }
+
+  Rewind { presses, moves }
+}
 
 pub type History { older: Frozen<List<Position>>, recent: List<Position> }
 

@@ -107,7 +107,8 @@ fn handle_ride_keys(edit app: App) {
   if ui.is_pressed(:right) or is_typed('d') { app.play(:step(:forward)) }
   if is_typed(' ') { app.play(:wait) }
   if ui.is_pressed(:enter) { app.play(:pull) }
-  if is_typed('u') or is_backspace_pressed() { app.undo() }
+  if is_typed('u') { app.undo(:run_of_waits) }
+  if is_backspace_pressed() { app.undo(:one_wait) }
   if is_typed('h') { app.ask_for_hint() }
   if is_typed('r') { app.restart() }
 }

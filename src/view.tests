@@ -501,17 +501,21 @@ fn can_win(position: Game) -> Bool {
   position.outcome() is :won or hint.find([], position) is not none
 }
 
-// If the ride can't be won, the hint in this frame asks for just enough presses of u.
+// If the ride can't be won, the hint in this frame asks for just enough presses of u, and says how
+// many moves they take back.
 fn check_hinted_undos(frame: Frame, edit session: ui.Session, edit app: App) {
   check_readouts(frame, app)
   if can_win(app.game()) { return }
 
-  for key in undo_keys(unwrapped(frame.text())).chars {
+  shown = unwrapped(frame.text())
+  beats_left = app.game().beats_left
+  for key in undo_keys(shown).chars {
     expect not can_win(app.game())
     _ = press(edit session, edit app, "{key}")
   }
 
   expect can_win(app.game())
+  expect shown.contains("back {(app.game().beats_left - beats_left).with_noun("move", "moves")}.")
 }
 
 test "wherever she strays, the presses that a hint asks for go back just far enough to win" (
@@ -607,10 +611,11 @@ test "a lost ride is kept, and its hint counts from the latest restart" {
   lost = "1sr{" ".repeat(14)}"
   check_shows(lost, ["The tune is over"])
   expect screen_after("{lost}ru") == screen_after(lost)
-  check_shows("{lost}ruh", ["Press u 13 times"])
+  check_shows("{lost}ruh", ["Press u to take back 14 moves."])
   check_shows("{lost}ruh2", [rides.named[1].advice])
   expect screen_after("{lost}ruh2") == screen_after("2")
-  check_shows("{lost}ruh21{"u".repeat(13)}h", ["13 left", "you can still win"])
+  check_shows("{lost}ruh21uh", ["14 left", "you can still win"])
+  check_shows("{lost}ruh21{"\x7f".repeat(13)}h", ["13 left", "you can still win"])
 }
 
 test "a won ride is kept, and so is its star" {
@@ -660,7 +665,11 @@ fn follow(edit trail: Trail, key: Char) {
   }
 
   if key == 'r' and latest(trail) != trail[0] { trail.push(trail[0]) }
-  if key is 'u' | '\x7f' and trail.size > 1 { _ = trail.pop() }
+  if key == 'u' and latest(trail).moves.last() is some(:wait) {
+    while latest(trail).moves.last() is some(:wait) { _ = trail.pop() }
+  } else if key is 'u' | '\x7f' and trail.size > 1 {
+    _ = trail.pop()
+  }
 }
 
 // Generated bytes lean toward 0, and would seldom choose the later keys.
@@ -799,7 +808,8 @@ test "a win gives its score and the par, and undo brings back the score before a
   keys.add("rssds  ssa     ")
   check_shows(keys, ["Score 7, par 6."])
   check_shows("{keys}ru", ["Score 7, par 6."])
-  check_shows("{keys}ru{"u".repeat(15)}", ["Score 6, par 6."])
+  undos = each("u".repeat(10), "\x7f".repeat(15))
+  check_shows("{keys}{each("", "ru")}{undos}", ["Score 6, par 6."])
 }
 
 test "waits, refused moves and undone moves don't count" {
@@ -1056,5 +1066,110 @@ test "a jam on each Grand ride is explained in full on a short screen" {
     frame = frame_of(edit session, edit app)
     expect unwrapped(frame.text()).contains("It can't do both.")
     check_readouts(frame, app)
+  }
+}
+
+// The screen has these beats left, and speaks of the waits taken back just if there's a number.
+fn check_undone(keys: Str, beats: Int, waits: Int? = none) {
+  shown = words_after(keys)
+  expect shown.contains(" {beats} left") and waits_taken_back(shown) == waits
+}
+
+fn waits_taken_back(shown: Str) -> Int? {
+  rest = try shown.cut_text("Took back ").1
+  rest.cut_text(" waits.").0.to_int() else panic("{shown}")
+}
+
+test "u takes back a run of waits, and the ride keeps the message that says so" {
+  check_undone("1sss   ", 8)
+  check_undone("1sss   u", 11, waits: 3)
+  check_undone("1sss   u2", 16)
+  check_undone("1sss   u21", 11, waits: 3)
+  check_undone("1sss   u21u", 12)
+}
+
+test "u takes back the waits that ended the tune, and leaves the star" {
+  var keys = "1sss   ssa     u"
+  check_shows(keys, [" 5 left", "Took back 5 waits.", "★☆☆☆☆☆☆"])
+  keys.add("     ")
+  check_shows(keys, ["Score 6, par 6."])
+  for beats in [5, 6, 7, 8, 11, 12, 13, 14] {
+    keys.add("u")
+    check_shows(keys, [" {beats} left"])
+  }
+}
+
+test "Backspace takes back one wait, and the rest of its run goes on" {
+  keys = "1sss   {each("\x7f", "\x08")}"
+  check_undone(keys, 9)
+  check_undone("{keys}  ", 7)
+  check_undone("{keys}  U", 11, waits: 4)
+}
+
+test "a refused move, the help, another ride, a hint or an undone move divides no run of waits" {
+  keys = "3 w\r ??np "
+  check_undone(keys, 13)
+  check_undone("{keys}u", 16, waits: 3)
+  check_undone("{keys}u1 {each("du", "d\x7f", "ru", "h", "g\r")} u", 14, waits: 2)
+}
+
+test "a restart divides two runs of waits, and takes a press of its own" {
+  keys = "1  r   "
+  check_undone(keys, 11)
+  check_undone("{keys}u", 14, waits: 3)
+  check_undone("{keys}uu", 12)
+  check_undone("{keys}uuu", 14, waits: 2)
+  expect screen_after("{keys}uuuu") == screen_after("{keys}uuu")
+}
+
+test "a pull, a lone wait and a step each take one press, and aren't announced" {
+  var keys = "3ss s   w \r"
+  check_shows(keys, [" 6 left", "A ● on"])
+  for beats in [7, 8, 9, 12] {
+    keys.add("u")
+    check_undone(keys, beats, waits: if beats == 12 { 3 } else { none })
+    check_shows(keys, ["A ○ off"])
+  }
+}
+
+test "neither u nor Backspace takes back a wait while g asks" {
+  screen = screen_after("1  g23u\x7f", (40, 14))
+  expect typed_in(screen) == "2" and screen.contains("12 left")
+}
+
+test "on every ride, one u takes back a whole tune of waits" {
+  var app = App.new(), session = ui.Session.new((40, 14))
+  session.send_keys("1")
+  for ride in rides.all {
+    // The last wait is refused, since the tune is over.
+    frame = press(edit session, edit app, "{" ".repeat(ride.tune.size + 1)}u")
+    expect app.game() == ride.start() and waits_taken_back(frame.text()) == ride.tune.size
+    session.send_keys("n")
+  }
+}
+
+test "a hint counts a run of waits as one press" {
+  keys = "1{" ".repeat(9)}d   "
+  check_shows("{keys}h", ["Press u 3 times, to go back 13 moves."])
+  check_shows("{keys}huuh", ["Press u to take back 9 moves."])
+  check_shows("{keys}huuuh", ["14 left", "you can still win"])
+}
+
+test "among many waits, u and Backspace go back as a plain model does, on any ride" (seed: u64) {
+  var app = App.new(), session = ui.Session.new((40, 14)), rng = random.new(seed)
+  app.board(rng.below(rides.ride_count))
+  var trail: Trail = [Stop { game: app.ride().start() }]
+  for key in random_keys(edit rng, "       wasd\rruu\x7f", 80).chars {
+    earlier = trail.size
+    follow(edit trail, key)
+    session.send_keys("{key}{["", "??", "n up"][rng.below(3)]}")
+    frame = frame_of(edit session, edit app)
+    expect app.game() == latest(trail).game
+    expect app.score() == latest(trail).moves.count(move => move is not :wait)
+    check_readouts(frame, app)
+
+    undone = earlier - trail.size
+    if undone == 1 { expect app.notice() is :nothing }
+    if undone > 1 { expect waits_taken_back(frame.text()) == undone }
   }
 }

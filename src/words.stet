@@ -1,9 +1,9 @@
 // What the game says to the player.
-import ./app { App }
+import ./app { App, Instruction }
 import ./carousel { Obstacle }
 import ./game { Game, Move, Refusal }
 import ./gears { Amount, Clash, Demand, Gear }
-import ./hint { Hint }
+import ./history { Rewind }
 import ./look { lever_name }
 import ./question { Question }
 import ./rides { named_count }
@@ -18,6 +18,7 @@ pub fn message(app: App) -> Text {
     :gathered(plume) => "She tucks in her {plume.name} plume. {goal(app.game())}"
     :pulled(lever) => pulled_text(app.game(), lever)
     :restarted => "Back to the start. Press u to undo that."
+    :took_back_waits(count) => "Took back {count} waits."
     :nothing => situation(app)
   }
 }
@@ -79,11 +80,18 @@ fn pulled_text(position: Game, index: Size) -> Text {
   "Clunk! Gear {lever_name(index)} {verb}, and ring {ring + 1} turns {amount} on each beat."
 }
 
-fn hint_text(advice: Hint) -> Text {
+fn hint_text(advice: Instruction) -> Text {
   match advice {
     :play(move) => "you can still win. {move_text(move)}."
-    :undo(1) => "there's no winning from here. Press u to take back 1 move."
-    :undo(count) => "there's no winning from here. Press u {count} times, to go back {count} moves."
+    :undo(rewind) => "there's no winning from here. {rewind_text(rewind)}."
+  }
+}
+
+fn rewind_text(rewind: Rewind) -> Text {
+  if rewind.presses == 1 {
+    "Press u to take back {rewind.moves.with_noun("move", "moves")}"
+  } else {
+    "Press u {rewind.presses} times, to go back {rewind.moves} moves"
   }
 }
 

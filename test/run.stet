@@ -63,11 +63,14 @@ fn play_named_rides(terminal: net.Conn, edit screen: tui.Pane) {
 
   // Undo finds its way back to one move through 300 restarts, each with a whole tune after it.
   terminal.add("7d".bytes)
-  for keys in ["r" + " ".repeat(28), "u".repeat(29)] {
-    for _ in 0..300 { type_on_last_ride(terminal, edit screen, keys) }
-  }
+  for undos in ["\x7f".repeat(29), "u".repeat(2)] {
+    for _ in 0..300 {
+      type_on_last_ride(terminal, edit screen, "r" + " ".repeat(28))
+    }
 
-  wait_for(terminal, edit screen, "27 left")
+    for _ in 0..300 { type_on_last_ride(terminal, edit screen, undos) }
+    wait_for(terminal, edit screen, "27 left")
+  }
 }
 
 fn expect_within_a_second(terminal: net.Conn, edit screen: tui.Pane, keys: Str, text: Str) {
