@@ -34,14 +34,15 @@ const short_rules = """
   Gather her plumes, then pass the lead horse on the last beat, from a gold place. Each move turns every ring. She swings past poles, and leaps gaps from a bench. Levers reverse or link rings.
   """
 
+// At 40 by 14 there's no room for another row, or for a longer one.
 const keys: List<(Text, Text)> = [
   ("↑ ↓  w s", "step inward or outward"),
   ("← →  a d", "step back or forward"),
-  ("space", "wait a beat"),
-  ("enter", "pull the lever she's on"),
-  ("u  r  h", "undo, restart, hint"),
-  ("n  p  g", "next, previous, go to ride"),
-  ("1-7  ?  q", "choose a ride, help, quit"),
+  ("space  enter", "wait a beat, pull a lever"),
+  ("u", "undo (all waits in a row)"),
+  ("backspace", "undo (one wait at a time)"),
+  ("n  p  g 1-7", "next, previous, pick ride"),
+  ("r  h  ?  q", "restart, hint, help, quit"),
 ]
 
 // A smaller screen gets the short rules, and no blank rows.
@@ -72,7 +73,7 @@ pub fn show() {
 
 fn key_row(key: Str, action: Str) {
   ui.row(() => {
-    ui.label(key, style: Style { bold: true }, width: :fixed(11))
+    ui.label(key, style: Style { bold: true }, width: :fixed(13))
     ui.label(action, style: look.muted)
   })
 }

@@ -391,11 +391,11 @@ fn check_lists_keys(shown: Str) {
   rows: List<Text> = [
     "↑ ↓ w s step inward or outward",
     "← → a d step back or forward",
-    "space wait a beat",
-    "enter pull the lever she's on",
-    "u r h undo, restart, hint",
-    "n p g next, previous, go to ride",
-    "1-7 ? q choose a ride, help, quit",
+    "space enter wait a beat, pull a lever",
+    "u undo (all waits in a row)",
+    "backspace undo (one wait at a time)",
+    "n p g 1-7 next, previous, pick ride",
+    "r h ? q restart, hint, help, quit",
   ]
   for row in rows { expect shown.contains(row) }
 }
