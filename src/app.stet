@@ -3,7 +3,7 @@
 import ./carousel { Plume }
 import ./game { Game, Move, Refusal }
 import ./hint
-import ./history { History, Position, Rewind, shortest_rewind }
+import ./history { History, Position, Rewind, moves_undone, shortest_rewind }
 import ./question { Digit, Question }
 import ./rides { Ride, RideIndex, ride_count }
 import ./scene { Scene }
@@ -34,6 +34,29 @@ type Progress {
   history: History = History.new(),
   notice: Notice = :nothing,
 }
+  claim counts_waits(@history.positions() + [@position])
+
+// A position that counts a wait comes one beat after another with the same score and levers, which
+// counts one wait fewer.
+spec fn counts_waits(trail: [Position]) -> Bool {
+  every at in 0..trail.size {
+    if trail[at].waits > 0 { at > 0 and is_waits_before(trail[at - 1], trail[at], 1) }
+  }
+}
+
+spec fn is_waits_before(earlier: Position, later: Position, waits: Int) -> Bool {
+  earlier.waits == later.waits - waits
+    and earlier.game.beats_left == later.game.beats_left + waits
+    and earlier.score == later.score
+    and earlier.game.gearbox == later.game.gearbox
+}
+
+proof fn still_counts_waits(trail: [Position], next: Position) {
+  require counts_waits(trail), trail.size > 0
+  require next.waits == 0 or is_waits_before(trail[trail.size - 1], next, 1)
+
+  claim counts_waits(trail + [next])
+}
 
 fn Progress.play(edit self, move: Move) {
   before = @position
@@ -51,6 +74,7 @@ fn Progress.play(edit self, move: Move) {
     else => :nothing
   }
 
+  proof still_counts_waits(@history.positions() + [before], @position)
   @history.push(before)
 }
 
@@ -118,7 +142,7 @@ pub fn App.score(self) -> Size { @position().score }
 
 pub fn App.notice(self) -> Notice { @progress[@ride_index].notice }
 
-fn App.history(self) -> List<Position> { @progress[@ride_index].history.positions() }
+spec fn App.history(self) -> [Position] { @progress[@ride_index].history.positions() }
 
 // Shows a ride as it was left.
 pub fn App.board(edit self, index: RideIndex) {
@@ -176,6 +200,11 @@ pub fn App.play(edit self, move: Move) {
   // Each step and pull scores one. Waits and refused moves are free.
   claim @score() == old @score() + if move is :wait or @notice() is :refused(_) { 0 } else { 1 }
 
+  // A wait adds to the run of waits, and a step or a pull ends it.
+  claim if @notice() is not :refused(_) {
+    @position().waits == if move is :wait { old @position().waits + 1 } else { 0 }
+  }
+
   // A hint never outlasts the position that it was for.
   claim @notice() is not :hinted(_)
 
@@ -205,6 +234,7 @@ pub fn App.restart(edit self) {
   } else {
     @game() == @ride().start()
       and @score() == 0
+      and @position().waits == 0
       and @history() == old @history() + [old @position()]
       and @notice() == :restarted
   }
@@ -222,24 +252,37 @@ pub fn App.restart(edit self) {
 }
 
 pub fn App.undo(edit self, reach: Reach) {
-  claim if (old @history()).is_empty() {
+  spec before = old @position()
+  spec earlier = old @history()
+  spec count = if reach is :run_of_waits and before.waits > 0 { before.waits } else { 1 }
+
+  // It brings back a position that she was in, with its score, and keeps all that came before.
+  claim if earlier.is_empty() {
     self == old self
   } else {
-    count = if reach is :run_of_waits and old @position().waits > 0 {
-      old @position().waits
-    } else {
-      1
-    }
+    @history() + [@position()] == earlier[..earlier.size + 1 - count]
+      and @notice() == if count >= 2 { :took_back_waits(count) } else { :nothing }
+  }
 
-    @history() + [@position()] == (old @history())[..(old @history()).size + 1 - count]
-      and @notice() is not :hinted(_)
+  // A press that takes back several moves loses no step, pull or restart, and leaves no wait
+  // behind.
+  claim if earlier.size - @history().size >= 2 {
+    is_waits_before(@position(), before, earlier.size - @history().size) and @position().waits == 0
   }
 
   claim @has_won == old @has_won and @ride_index == old @ride_index
 
   is_undone = @progress[@ride_index].edit_value(current => {
     moves = if reach is :run_of_waits { current.position.moves_per_press() } else { 1 }
-    for _ in 0..moves { current.position = current.history.pop() else return false }
+    for done in 0..moves {
+      invariant done <= earlier.size
+      invariant current.history.positions() == earlier[..earlier.size - done]
+      invariant current.position == (earlier + [before])[earlier.size - done]
+      invariant if before.waits > 0 { is_waits_before(current.position, before, done) }
+
+      current.position = current.history.pop() else return false
+    }
+
     current.notice = if moves > 1 { :took_back_waits(moves) } else { :nothing }
     true
   })
@@ -251,11 +294,16 @@ pub fn App.ask_for_hint(edit self) {
   claim self == App { ..old self, progress: @progress }
   claim @position() == old @position() and @history() == old @history()
 
+  // The presses that a new hint asks for take back just the moves that it says.
+  claim if old @notice() is not :hinted(_) and @notice() is :hinted(:undo(rewind)) {
+    rewind.moves == moves_undone(@history() + [@position()], rewind.presses)
+  }
+
   // A search takes longer than a held key takes to repeat, so a hint that's showing just stays.
   claim if old @notice() is :hinted(_) { hint.find never called and self == old self }
 
   if @game().outcome() is :won or @notice() is :hinted(_) { return }
-  earlier = @history()
+  earlier = @progress[@ride_index].history.list()
   games = earlier.map(position => position.game)
   found = hint.find(games, @game()) else panic("every ride can be won from its start")
   instruction: Instruction = match found {

@@ -22,8 +22,14 @@ pub data Rewind { presses: Size, moves: Size }
 
 // The fewest presses that go back at least `needed` moves from the last position of `trail`.
 pub fn shortest_rewind(trail: [Position], needed: Size) -> Rewind {
+  claim result.moves == moves_undone(trail, result.presses) and result.moves >= needed
+  claim result.presses == 0 or moves_undone(trail, result.presses - 1) < needed
+
   var presses: Size = 0, moves: Size = 0
   while moves < needed {
+    invariant moves == moves_undone(trail, presses)
+    invariant presses == 0 or moves_undone(trail, presses - 1) < needed
+
     moves += trail[trail.size - 1 - moves].moves_per_press()
     presses += 1
   }
@@ -31,12 +37,26 @@ pub fn shortest_rewind(trail: [Position], needed: Size) -> Rewind {
   Rewind { presses, moves }
 }
 
+// Each press takes back the waits that led to a position, or else one move.
+pub spec fn moves_undone(trail: [Position], presses: Int) -> Int {
+  if presses <= 0 { return 0 }
+  earlier = moves_undone(trail, presses - 1)
+  position = trail.get(trail.size - 1 - earlier) else return earlier
+  earlier + if position.waits > 0 { position.waits } else { 1 }
+}
+
 pub type History { older: Frozen<List<Position>>, recent: List<Position> }
 
 pub fn History.new() -> History { History { older: Frozen.of([]), recent: [] } }
 
 // Oldest first.
-pub fn History.positions(self) -> List<Position> { @older.value + @recent }
+pub spec fn History.positions(self) -> [Position] { @older.value + @recent }
+
+pub fn History.list(self) -> List<Position> {
+  claim result == @positions()
+
+  @older.value + @recent
+}
 
 pub fn History.push(edit self, take position: Position) {
   claim @positions() == old @positions() + [old position]

@@ -12,7 +12,7 @@ test "positions come back in order, however many batches they fill" {
     expect history.recent.size < 2 * batch_size
   }
 
-  expect history.positions() == positions
+  expect history.list() == positions
   for position in reverse positions { expect history.pop() == position }
   expect history.pop() is none
 }
