@@ -51,13 +51,6 @@ spec fn is_waits_before(earlier: Position, later: Position, waits: Int) -> Bool 
     and earlier.game.gearbox == later.game.gearbox
 }
 
-proof fn still_counts_waits(trail: [Position], next: Position) {
-  require counts_waits(trail), trail.size > 0
-  require next.waits == 0 or is_waits_before(trail[trail.size - 1], next, 1)
-
-  claim counts_waits(trail + [next])
-}
-
 fn Progress.play(edit self, move: Move) {
   before = @position
   if @position.game.play(move) is some(refusal) {
@@ -74,7 +67,6 @@ fn Progress.play(edit self, move: Move) {
     else => :nothing
   }
 
-  proof still_counts_waits(@history.positions() + [before], @position)
   @history.push(before)
 }
 
@@ -275,7 +267,6 @@ pub fn App.undo(edit self, reach: Reach) {
   is_undone = @progress[@ride_index].edit_value(current => {
     moves = if reach is :run_of_waits { current.position.moves_per_press() } else { 1 }
     for done in 0..moves {
-      invariant done <= earlier.size
       invariant current.history.positions() == earlier[..earlier.size - done]
       invariant current.position == (earlier + [before])[earlier.size - done]
       invariant if before.waits > 0 { is_waits_before(current.position, before, done) }

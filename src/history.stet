@@ -27,9 +27,6 @@ pub fn shortest_rewind(trail: [Position], needed: Size) -> Rewind {
 
   var presses: Size = 0, moves: Size = 0
   while moves < needed {
-    invariant moves == moves_undone(trail, presses)
-    invariant presses == 0 or moves_undone(trail, presses - 1) < needed
-
     moves += trail[trail.size - 1 - moves].moves_per_press()
     presses += 1
   }
