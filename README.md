@@ -23,8 +23,9 @@ around her, and that's the way the arrows point. Capitals work as small letters 
 | Space | Wait a beat |
 | Enter | Pull the lever that she's standing on |
 | r | Start the ride again |
-| u or Backspace | Take back a move or a restart |
-| h | Show a winning move, or how many moves to take back |
+| u | Take back a step, a pull, a restart or a whole run of waits |
+| Backspace | The same, but one wait at a time |
+| h | Show a winning move, or how many times to press u |
 | 1 to 7 | Show that ride, as you left it |
 | n, p | Show the next ride, or the one before |
 | g | Go to any ride. Type its number and press Enter, or Esc to cancel |
@@ -56,8 +57,11 @@ around her, and that's the way the arrows point. Capitals work as small letters 
   the lead horse from a ring beside his. "Past" means forward, even when the horses run backward.
 - Once she has every plume, waiting out the tune wins from a gold place, and from no other. The gold
   rides on its ring until a lever is pulled. Drawing it is only tested.
-- Undo brings back the position before the ride's latest move or restart, and stays on that ride.
-  Moving, restarting, choosing a ride and asking for a hint never discard a move, and the last two
+- Undo brings back a position that she was in, keeps every move before it, and stays on that ride.
+  It takes back one move or restart, or for u, all the waits since the latest step, pull or restart if
+  there are any. Several moves that go at once never include a step, a pull or a restart. Which key
+  does which is only tested.
+- Moving, restarting, choosing a ride and asking for a hint never discard a move, and the last two
   change no position. A restart does nothing if no beat has been played.
 - Each step and pull adds one to the score, and a wait or a refused move adds nothing. A restart sets
   it to 0, and undo brings back the score along with the position.
@@ -69,6 +73,9 @@ around her, and that's the way the arrows point. Capitals work as small letters 
 - A move earns a star just when it wins, and undoing, restarting or changing rides takes none away.
 - A hint stays with its ride, is cleared as soon as that ride's position changes, and isn't searched
   for again while it shows.
+- Given how far back the search says to go, a hint counts the fewest presses of u that go at least
+  that far, and just the moves that they take back. The search, and handing on its answer, are only
+  tested.
 - Under 40 by 14, no key changes a ride, which ride is shown or whether the help is up. Learning the
   window's size is only tested.
 
@@ -85,8 +92,8 @@ around her, and that's the way the arrows point. Capitals work as small letters 
   at every position that can be reached on all 307 rides, and on small random rides. How far a
   hint says to go back is checked after random moves, on both, and on the first three rides after
   restarts and visits to another ride.
-- That each key does the right thing to the right ride. Random moves, restarts, undos, digits, n, p
-  and answers to g are compared with a plain model, scores included.
+- That each key does the right thing to the right ride. Random moves, restarts, u, Backspace, digits,
+  n, p and answers to g are compared with a plain model, scores included.
 - That the swings, leaps, pulls, jams and winning sides that a ride's advice speaks of can happen.
 - The map and the wheel. At 80 by 24, each place's mark and its gold are compared with a plain
   sketch after every move of a win on each ride, and after random moves off those routes.
@@ -95,7 +102,8 @@ around her, and that's the way the arrows point. Capitals work as small letters 
   and a jam on each Grand ride, are drawn at three sizes. The rows that the panel is given are proved
   to fit, but not that each part keeps to its rows.
 - That a smaller window shows only the request for a larger one, at every such size up to 82 by 26.
-- That the game keeps up with a key that's held down, and undoes 300 restarts, on the last ride.
+- That the game keeps up with a key that's held down, and undoes 300 restarts with u and with
+  Backspace, on the last ride.
 - That starting, opening each of rides 100 to 399 and getting its first hint each take under a second.
 - `--ride`, the keys, the wording and the rest of the screen.
 
