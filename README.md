@@ -42,11 +42,13 @@ around her, and that's the way the arrows point. Capitals work as small letters 
 | `◆` `◇` | A gold place, which will pass the lead horse on the last beat if no lever moves. `◇` is in a gap, and any other mark on gold is underlined |
 
 ## What's proved
+These are proved of the game's moves and other actions. That each key sets off the right action and no
+other, and that the screen shows and words the result correctly, are only tested.
+
 - A move takes one beat, and turns each ring by just the whole number of places that the engaged
   gears give it, with everything aboard. A ring that no gear holds keeps its own pace.
 - The engaged gears never contradict each other. A lever refuses only if the rings would have no way
-  to turn, and the two gears and amounts that it blames do conflict. Putting that into words is only
-  tested.
+  to turn, and the two gears and amounts that it blames do conflict.
 - A turn keeps the figures on a ring in their order, and only a step moves the ostrich among them.
 - A step goes straight in its direction, past poles, and past gaps if it starts on a bench. She
   lands on the first footing, and is refused only if a horse, the hub, the rim or a gap that she
@@ -56,31 +58,29 @@ around her, and that's the way the arrows point. Capitals work as small letters 
   she lands on. She wins if, and only if, none is missing and the last beat's turn carries her past
   the lead horse from a ring beside his. "Past" means forward, even when the horses run backward.
 - Once she has every plume, waiting out the tune wins from a gold place, and from no other. The gold
-  rides on its ring until a lever is pulled. Drawing it is only tested.
+  rides on its ring until a lever is pulled.
 - Undo brings back a position that she was in, keeps every move before it, and stays on that ride.
-  It takes back one move or restart, or for u, all the waits since the latest step, pull or restart if
-  there are any. Several moves that go at once never include a step, a pull or a restart. Which key
-  does which is only tested.
-- Moving, restarting, choosing a ride and asking for a hint never discard a move, and the last two
-  change no position. A restart does nothing if no beat has been played.
+- Backspace takes back one wait, step, pull or restart. So does u, except that after a wait it takes
+  back the whole run of waits, and nothing else.
+- Only undo discards a move. Showing a ride or asking for a hint changes no position. A restart does
+  nothing if no beat has been played.
 - Each step and pull adds one to the score, and a wait or a refused move adds nothing. A restart sets
   it to 0, and undo brings back the score along with the position.
 - Nothing that's done on one ride changes another.
 - While g asks for a number, no key changes any ride's position, moves, score, hint or star.
-- Each of the numbers 1 to 7 and 100 to 399 stands for one ride, and no other number does. The question
-  holds at most three digits, and reads them as the number that they spell. Typing them, and showing
-  that ride, are only tested.
+- Each of the numbers 1 to 7 and 100 to 399 stands for one ride, and no other number does. An answer
+  to g has at most three digits, and is read as the number that they spell. Typing it, and going to
+  the right ride with g, n or p, are only tested.
 - A move earns a star just when it wins, and undoing, restarting or changing rides takes none away.
 - A hint stays with its ride, is cleared as soon as that ride's position changes, and isn't searched
   for again while it shows.
-- Given how far back the search says to go, a hint counts the fewest presses of u that go at least
-  that far, and just the moves that they take back. The search, and handing on its answer, are only
-  tested.
+- When a hint asks for presses of u, they take back just as many moves as it says. That they're the
+  fewest to bring a win back in reach, and that a hinted move leads to a win, are only tested.
 - Under 40 by 14, no key changes a ride, which ride is shown or whether the help is up. Learning the
   window's size is only tested.
 
 ## What's only tested
-- Starting the chosen ride from its plan. The proofs start from the carousel that was read.
+- That each ride opens as it was designed, with a score of 0, no star and nothing to undo.
 - That every ride can be won, and that those with levers need them.
 - That each of rides 100 to 399 fits its grade and has its own pattern. Its pulls and jams are found by
   going through every position that can be reached.
