@@ -58,7 +58,7 @@ None.
 - A hint is the first move of a win that takes the fewest steps and pulls.
 - If there's no win, a hint gives the fewest presses of u that bring one back in reach, and the number
   of moves that those take back. So it goes to the start of a run of waits, even if part would do.
- by 24 the wheel is left out, and the unrolled map remains.
+- Under 80 by 24 the wheel is left out, and the unrolled map remains.
 - From 40 by 14 up, the screen always has the beats left, the plumes, every ring and its amount, every
   lever's state, what the two gears of a jam ask, the whole message, and the keys for help and quitting.
 - With fewer than 40 columns or 14 rows, the screen has only "Make the window at least 40 by 14, or
