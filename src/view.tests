@@ -1173,3 +1173,24 @@ test "among many waits, u and Backspace go back as a plain model does, on any ri
     if undone > 1 { expect waits_taken_back(frame.text()) == undone }
   }
 }
+
+const quit_question = "Quit and lose every ride's moves and stars? Press y to quit, or n to stay."
+
+test "a stray q in g's question asks first, and so does one with only a star to lose" {
+  var app = App.new(), session = ui.Session.new((80, 24))
+  before = press(edit session, edit app, "1{winning_keys[0]}g23").text()
+  for keys in ["q", "qw7"] {
+    shown = unwrapped(press(edit session, edit app, keys).text())
+    expect not session.has_quit() and shown == quit_question
+  }
+
+  expect press(edit session, edit app, "n").text() == before
+  expect before.contains("1. The Loose Bolt") and typed_in(before) == "23"
+
+  session.send_keys("\x1b")
+  undone = press(edit session, edit app, "u".repeat(8)).text()
+  expect undone.contains("14 left") and stars_in(undone) == "★☆☆☆☆☆☆"
+  expect unwrapped(press(edit session, edit app, "Q").text()) == quit_question
+  _ = press(edit session, edit app, "Y")
+  expect session.has_quit()
+}
