@@ -1194,3 +1194,43 @@ test "a stray q in g's question asks first, and so does one with only a star to 
   _ = press(edit session, edit app, "Y")
   expect session.has_quit()
 }
+
+// Each printable key, and the named ones that any screen listens for.
+fn single_keys() -> List<Text> {
+  List.filled_by(95, index => "{Char(' ' + u8(index))}")
+    + ["\r", "\t", "\x1b", "\x7f", "\x08", "\x1b[A", "\x1b[B", "\x1b[C", "\x1b[D"]
+}
+
+// Plays and undoes a little on a few rides, and ends on a ride, the help or g's question. Returns
+// whether a plain model then has a star, or anything to take back.
+fn wander(edit session: ui.Session, edit app: App, edit rng: random.Rng) -> Bool {
+  var trails = Map<Int, Trail>(), has_star = false
+  for _ in 0..rng.below(4) {
+    index = rng.below(if rng.below(4) == 0 { named_count } else { rides.ride_count })
+    var keys = random_keys(edit rng, "wasd \rru\x7f", rng.below(5))
+    if index < named_count { keys = "{winning_keys[index]}{"u".repeat(28)}{keys}" }
+    session.send_keys("g{rides.number_of(index)}\r{keys}")
+
+    edit trail = trails.get_or_insert(index, [Stop { game: rides.all[index].start() }])
+    for key in keys.chars {
+      follow(edit trail, key)
+      if latest(trail).game.outcome() is :won { has_star = true }
+    }
+  }
+
+  _ = press(edit session, edit app, ["", "n", "1h", "?", "g23", "g8\r1"][rng.below(6)])
+  has_star or trails.any((_, trail) => trail.size > 1)
+}
+
+test "wherever she has played, no single key quits but q, and q only with nothing to lose" (
+  seed: u64,
+) {
+  var app = App.new(), session = ui.Session.new((40, 14)), rng = random.new(seed)
+  has_something = wander(edit session, edit app, edit rng)
+  for key in single_keys() {
+    var tried = copy app, trial = ui.Session.new((40, 14))
+    trial.send_keys(key)
+    _ = frame_of(edit trial, edit tried)
+    expect trial.has_quit() == (key is "q" | "Q" and not has_something)
+  }
+}
