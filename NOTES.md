@@ -22,6 +22,8 @@ None.
 12. Nothing that I press while choosing a ride changes any ride's position or moves.
 13. Taking back only ever brings back a position that I was in, with the score that I had there.
 14. One press takes back either waits alone, or a single step, pull or restart.
+15. While the window can show a ride, no single key but Ctrl-C takes me from playing to a quit that
+    loses a move or a star. Choosing to stay changes nothing.
 
 ## Other rules
 - Each ring has 16 places. Rings are numbered from 1 at the hub.
@@ -53,7 +55,11 @@ None.
   the position's usual message. With nothing to take back, the message stays.
 - All rides are open from the start. A ride's star lasts until the program ends, as nothing is saved.
 - Each letter key does the same as a capital, on every screen.
-- q quits at once, without asking.
+- If any ride has a star or anything to take back, q asks first, also from the help and from g's
+  question. The screen has only "Quit and lose every ride's moves and stars? Press y to quit, or n to
+  stay." y quits, and n or Esc brings back just what was showing. Other keys are dropped, q too.
+- With nothing to lose, or under 40 by 14, q quits at once. Ctrl-C always does. A small window keeps
+  the question about quitting, and drops y.
 - A ride's opening advice is shown only while its levers stand as they did at the start.
 - A hint is the first move of a win that takes the fewest steps and pulls.
 - If there's no win, a hint gives the fewest presses of u that bring one back in reach, and the number
@@ -92,7 +98,7 @@ None.
 - Enter shows that ride as I left it, ignoring leading zeros. For a number that's no ride, it says
   "There's no ride 400." and asks afresh. That line stays above the question until the next answer.
 - Esc, or Enter with no digits, cancels and brings the message back. While it asks, q and Ctrl-C
-  still quit, and other keys are dropped. A small window keeps the question and its digits.
+  work as usual, and other keys are dropped. A small window keeps the question and its digits.
 - `--ride 237` starts on that ride, without the poster. It takes only digits, and ignores leading
   zeros. For anything else, or no value, it gives the valid numbers on standard error and exits with 2.
 

@@ -29,7 +29,8 @@ around her, and that's the way the arrows point. Capitals work as small letters 
 | 1 to 7 | Show that ride, as you left it |
 | n, p | Show the next ride, or the one before |
 | g | Go to any ride. Type its number and press Enter, or Esc to cancel |
-| ?, q | Show the help, or quit. Nothing is saved between runs |
+| ? | Show the help |
+| q | Quit. Nothing is saved between runs, so if that would lose a move or a star, it asks first: y quits, and n or Esc stays. Under 40 by 14 it doesn't ask, and Ctrl-C never does |
 
 | Mark | What it is |
 |-|-|

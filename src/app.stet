@@ -83,6 +83,8 @@ pub type App {
   pub is_poster_up: Bool = false,
   // It's there while the player is being asked for a ride's number.
   pub readonly question: Question? = none,
+  // The question about quitting hides the rest of the screen, and leaves it as it is.
+  pub is_asking_to_quit: Bool = false,
   pub readonly has_won: [Bool; ride_count] = [false; ride_count],
 }
   // What's done on one ride never changes another.
@@ -135,6 +137,11 @@ pub fn App.score(self) -> Size { @position().score }
 pub fn App.notice(self) -> Notice { @progress[@ride_index].notice }
 
 spec fn App.history(self) -> [Position] { @progress[@ride_index].history.positions() }
+
+// Whether any ride has a star, or anything to take back.
+pub fn App.has_something_to_lose(self) -> Bool {
+  @has_won.has(true) or @progress.any(ride => not ride.history.is_empty())
+}
 
 // Shows a ride as it was left.
 pub fn App.board(edit self, index: RideIndex) {

@@ -55,6 +55,8 @@ pub fn History.list(self) -> List<Position> {
   @older.value + @recent
 }
 
+pub fn History.is_empty(self) -> Bool { @older.value.is_empty() and @recent.is_empty() }
+
 pub fn History.push(edit self, take position: Position) {
   claim @positions() == old @positions() + [old position]
 

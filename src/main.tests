@@ -19,15 +19,15 @@ test "q quits, and the terminal is put back" {
   expect Stdout.out.contains("The Loose Bolt")
 }
 
-test "Q quits too" {
+test "Q and Y quit too" {
   run_as_written()
-  Stdin.after(1s, "1SSSUHRQ")
+  Stdin.after(1s, "1SSSUHRQY")
   expect main() == 0
 }
 
-test "Ctrl-C isn't a success" {
+test "Ctrl-C never asks, and isn't a success" {
   run_as_written()
-  Stdin.after(1s, "\x03")
+  Stdin.after(1s, "{each("", "1s", "1sq")}\x03")
   expect main() == 130
 }
 

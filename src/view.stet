@@ -28,7 +28,6 @@ const playing_keys: List<(Text, Text)> = [
 // This runs again after every key or timer, so change the state only inside a handler.
 pub fn show(edit app: App, is_shaded: Bool) {
   ui.with_size((columns, rows) => show_in_window(edit app, columns, rows, is_shaded))
-  if is_typed('q') { ui.quit() }
 }
 
 fn show_in_window(edit app: App, columns: Size, rows: Size, is_shaded: Bool) {
@@ -41,6 +40,15 @@ fn show_in_window(edit app: App, columns: Size, rows: Size, is_shaded: Bool) {
   if columns < layout.min_columns or rows < layout.min_rows {
     ask_for_room()
     return
+  }
+
+  if app.is_asking_to_quit {
+    ask_to_quit(edit app)
+    return
+  }
+
+  if is_typed('q') {
+    if app.has_something_to_lose() { app.is_asking_to_quit = true } else { ui.quit() }
   }
 
   if app.question is not none {
@@ -66,9 +74,21 @@ fn show_in_window(edit app: App, columns: Size, rows: Size, is_shaded: Bool) {
   if is_typed('?') { app.is_poster_up = not app.is_poster_up }
 }
 
-// A canvas just cuts off what doesn't fit, where a paragraph would end in an ellipsis.
 fn ask_for_room() {
-  text = "Make the window at least {layout.min_columns} by {layout.min_rows}, or press q to quit."
+  show_only(
+    "Make the window at least {layout.min_columns} by {layout.min_rows}, or press q to quit."
+  )
+  if is_typed('q') { ui.quit() }
+}
+
+fn ask_to_quit(edit app: App) {
+  show_only("Quit and lose every ride's moves and stars? Press y to quit, or n to stay.")
+  if is_typed('y') { ui.quit() }
+  if is_typed('n') or ui.is_pressed(:escape) { app.is_asking_to_quit = false }
+}
+
+// A canvas just cuts off what doesn't fit, where a paragraph would end in an ellipsis.
+fn show_only(text: Str) {
   ui.column(height: :fill, style: look.plain, () => ui.canvas((edit frame) => {
     for row, runs in tui.wrap([Run { text, style: look.plain }], frame.columns) {
       frame.put_row(0, row, runs)

@@ -748,7 +748,7 @@ test "at every size under 40 by 14, the screen has as much of the request as fit
 // The keys come before the small window has been drawn, as well as after.
 test "no key changes a ride or the help while the window is too small" {
   var app = App.new(), session = ui.Session.new((80, 24))
-  before = press(edit session, edit app, each("", "5ddddss", "1sssh", "1s?", "1sg3")).text()
+  before = press(edit session, edit app, each("", "5ddddss", "1sssh", "1s?", "1sg3", "1sq")).text()
   kept = copy app
   size = each((80, 13), (39, 24), (0, 0))
   for event in session.active_events() {
@@ -778,7 +778,13 @@ test "the game can be played with Caps Lock on" {
 }
 
 test "every capital does what its small letter does, on every screen" {
-  (keys, size) = each(("1sd", (40, 14)), ("1sd?", (40, 14)), ("1sdg2", (40, 14)), ("1sd", (80, 10)))
+  (keys, size) = each(
+    ("1sd", (40, 14)),
+    ("1sd?", (40, 14)),
+    ("1sdg2", (40, 14)),
+    ("1sdq", (40, 14)),
+    ("1sd", (80, 10)),
+  )
   for letter in "abcdefghijklmnopqrstuvwxyz".chars {
     small = "{letter}"
     expect effect_of(small.upper_ascii(), keys, size) == effect_of(small, keys, size)
@@ -1233,4 +1239,63 @@ test "wherever she has played, no single key quits but q, and q only with nothin
     _ = frame_of(edit trial, edit tried)
     expect trial.has_quit() == (key is "q" | "Q" and not has_something)
   }
+}
+
+test "q quits at once with nothing to lose, and asks if any ride has something to take back" {
+  for keys in ["", "1su"] { expect effect_of("q", keys, (80, 24)).1 }
+  for keys in ["1s2q", "1srq", "1s?q"] { expect words_after(keys) == quit_question }
+  expect screen_after("1s?q\x1b") == screen_after("1s?")
+
+  // These undos leave only positions that the history has moved to its shared part.
+  expect words_after("1{"sr".repeat(100)}{"u".repeat(100)}q") == quit_question
+}
+
+test "while it asks about quitting, y quits, n and Esc change nothing, and other keys are dropped" (
+  seed: u64,
+) {
+  var app = App.new(), session = ui.Session.new((40, 14)), rng = random.new(seed)
+  if not wander(edit session, edit app, edit rng) { return }
+
+  kept = copy app
+  before = render(edit session, edit app)
+  session.send_keys("q")
+  for key in single_keys() {
+    if key is "y" | "Y" { continue }
+    screen = press(edit session, edit app, key).text()
+    expect not session.has_quit()
+    if key is "n" | "N" | "\x1b" {
+      expect screen == before and app == kept
+      session.send_keys("q")
+    } else {
+      expect unwrapped(screen) == quit_question
+    }
+  }
+
+  _ = press(edit session, edit app, "y")
+  expect session.has_quit()
+}
+
+test "a small window keeps the question about quitting, drops y, and quits at q" {
+  var app = App.new(), session = ui.Session.new((80, 24))
+  _ = press(edit session, edit app, "1sq")
+  session.resize((39, 14))
+  expect unwrapped(press(edit session, edit app, "y").text()) == request
+  for columns in 40..=82 {
+    session.resize((columns, 14))
+    expect unwrapped(render(edit session, edit app)) == quit_question and not session.has_quit()
+  }
+
+  session.resize((39, 14))
+  _ = press(edit session, edit app, "q")
+  expect session.has_quit()
+}
+
+test "q asks as soon as the window has grown, even before that's drawn" {
+  var app = App.new(), session = ui.Session.new((80, 24))
+  _ = press(edit session, edit app, "1s")
+  session.resize((39, 14))
+  _ = render(edit session, edit app)
+  session.resize((40, 14))
+  expect unwrapped(press(edit session, edit app, "q").text()) == quit_question
+  expect not session.has_quit()
 }

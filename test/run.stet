@@ -23,7 +23,7 @@ fn type_on_last_ride(terminal: net.Conn, edit screen: tui.Pane, keys: Str) {
 }
 
 // Starts the program on an 80 by 24 terminal, lets `play` use it, and then quits it.
-fn run<E>(command: Command, play: fn(net.Conn, edit tui.Pane) fails E) {
+fn run<E>(command: Command, quit_keys: Str, play: fn(net.Conn, edit tui.Pane) fails E) {
   options = exec.Start {
     input: :terminal,
     output: :terminal,
@@ -36,7 +36,7 @@ fn run<E>(command: Command, play: fn(net.Conn, edit tui.Pane) fails E) {
   terminal = Exec.stream(child, :input) else panic("it has no terminal")
   var screen = tui.Pane.new(80, 24, 0)
   play(terminal, edit screen)
-  terminal.add("q".bytes)
+  terminal.add(quit_keys.bytes)
 
   // Read to the end, since it can't end while the terminal's buffer is full.
   while tasks.limit_waits(10s, () => terminal.next()) is not none {}
@@ -92,17 +92,17 @@ fn visit_new_rides(terminal: net.Conn, edit screen: tui.Pane) {
 
 fn main() {
   program = Env.get("PROGRAM") else panic("PROGRAM isn't set")
-  run("{program}", play_named_rides)
+  run("{program}", "qy", play_named_rides)
 
   var started_on = ""
-  run("{program} --ride 237", (terminal, edit screen) => {
+  run("{program} --ride 237", "q", (terminal, edit screen) => {
     expect_within_a_second(terminal, edit screen, "", "q quit")
     started_on = screen.frame(0).text()
     visit_new_rides(terminal, edit screen)
   })
 
   // Another run, which opens other rides first, shows the same ride 237.
-  run("{program}", (terminal, edit screen) => {
+  run("{program}", "qy", (terminal, edit screen) => {
     expect_within_a_second(terminal, edit screen, "", "THE OSTRICH OVERTAKES")
     terminal.add("p g236\r hg237\r".bytes)
     wait_for(terminal, edit screen, "237. Geared")
