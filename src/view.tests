@@ -1299,3 +1299,21 @@ test "q asks as soon as the window has grown, even before that's drawn" {
   expect unwrapped(press(edit session, edit app, "q").text()) == quit_question
   expect not session.has_quit()
 }
+
+const gap_that_passes = "She'd land in a gap. Go another way, or press Space to let the rings turn."
+const gap_that_stays = "She'd land in a gap, and waiting won't help. Go another way."
+
+test "waiting won't help with a gap that turns with her, or passes only when the tune is over" {
+  (keys, beats) = each(("1asa", 12), ("4 ss", 18), ("g368\rww", 26), ("1sss         s", 2))
+  check_shows(keys, [gap_that_stays, " {beats} left"])
+}
+
+test "Space is offered for a gap that passes in time, even for the last beat" {
+  check_shows("1sds", [gap_that_passes, " 12 left"])
+  check_shows("1sds  s", [" 9 left"])
+
+  keys = "1ad{" ".repeat(10)}s"
+  check_shows(keys, [gap_that_passes, " 2 left"])
+  check_shows("{keys} s", [" 0 left"])
+  expect ring_after("{keys} s") == ring_after(keys) + 1
+}
