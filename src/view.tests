@@ -1317,3 +1317,20 @@ test "Space is offered for a gap that passes in time, even for the last beat" {
   check_shows("{keys} s", [" 0 left"])
   expect ring_after("{keys} s") == ring_after(keys) + 1
 }
+
+test "a refusal for a gap offers Space just if doing as it says gets her that step" (seed: u64) {
+  var app = App.new(), session = ui.Session.new((40, 14)), rng = random.new(seed)
+  app.board(rng.below(rides.ride_count))
+  while app.game().beats_left > 0 {
+    step = random_keys(edit rng, "wassd \r", 1)
+    session.send_keys(step)
+    shown = unwrapped(render(edit session, edit app))
+    if not shown.contains("She'd land in a gap") { continue }
+
+    move = move_for(step.char_list()[0]) else panic("it isn't a move")
+    var obeyed = copy app.game(), has_stepped = false
+    while not has_stepped and obeyed.play(:wait) is none { has_stepped = obeyed.play(move) is none }
+    expect shown.contains(gap_that_passes) == has_stepped
+    expect shown.contains(gap_that_stays) == not has_stepped
+  }
+}
