@@ -24,6 +24,7 @@ None.
 14. One press takes back either waits alone, or a single step, pull or restart.
 15. While the window can show a ride, no single key but Ctrl-C takes me from playing to a quit that
     loses a move or a star. Choosing to stay changes nothing.
+16. A refusal for a gap offers Space if, and only if, waiting would let her take that step.
 
 ## Other rules
 - Each ring has 16 places. Rings are numbered from 1 at the hub.
@@ -33,6 +34,9 @@ None.
 - "Ahead" is always forward, so meeting backward-running horses head on is passing.
 - She can't stand in a gap or on a pole. She swings round a pole to the place beyond it, and from a
   bench she leaps gaps.
+- A refusal for a gap offers Space if waiting alone would let her take that same step, on the tune's
+  last beat or sooner, whether or not she could then win. Otherwise it says "She'd land in a gap, and
+  waiting won't help. Go another way."
 - Only the ostrich steps. The horses are bolted down.
 - Two engaged gears contradict each other when they ask different amounts of one ring. Two that ask
   the same amount may run together.

@@ -6,7 +6,7 @@ import ./gears { Amounts, Clash, Gearbox, Lever, Paces, is_true, obeys, ring_cou
 
 pub type Move = step(Direction) | wait | pull
 
-pub type Refusal = blocked(Obstacle) | jammed(Clash) | no_lever | tune_over
+pub type Refusal = blocked(Direction, Obstacle) | jammed(Clash) | no_lever | tune_over
 
 pub type Outcome = playing | won | lost
 
@@ -85,7 +85,7 @@ pub fn Game.play(edit self, move: Move) -> Refusal? {
   claim if move is :step(direction) and old @beats_left > 0 {
     match (old @carousel).landing(old @ostrich, direction) {
       :lands(spot) => result is none and @ostrich == spot.carried(@gearbox.amounts)
-      :blocked(obstacle) => result == some(:blocked(obstacle))
+      :blocked(obstacle) => result == some(:blocked(direction, obstacle))
     }
   }
 
@@ -133,7 +133,7 @@ pub fn Game.play(edit self, move: Move) -> Refusal? {
   match move {
     :step(direction) => match @carousel.landing(@ostrich, direction) {
       :lands(spot) => footing = spot
-      :blocked(obstacle) => return :blocked(obstacle)
+      :blocked(obstacle) => return :blocked(direction, obstacle)
     }
     :pull => {
       :lever(lever) = @carousel.tile_at(@ostrich) else return :no_lever
@@ -151,6 +151,17 @@ pub fn Game.play(edit self, move: Move) -> Refusal? {
   @lead_horse = @lead_horse.carried(amounts)
   @beats_left -= 1
   none
+}
+
+// Whether she could take this step after one wait or more. The step needs a beat of its own.
+pub fn Game.can_step_after_waiting(self, direction: Direction) -> Bool {
+  var later = copy self
+  while later.beats_left > 1 {
+    _ = later.play(:wait)
+    if later.carousel.landing(later.ostrich, direction) is :lands(_) { return true }
+  }
+
+  false
 }
 
 // This looks back from the end of a turn: she's beside the horse's ring and ahead of him, by no

@@ -57,7 +57,7 @@ test "a lever takes a beat, and that beat already turns by the new gears" {
 
 test "each refusal says why" {
   var game = after(9, [:step(:forward)])
-  expect game.play(:step(:forward)) == :blocked(:gap)
+  expect game.play(:step(:forward)) == :blocked(:forward, :gap)
   expect game.play(:pull) == :no_lever
 
   game = after(9, [:step(:backward), :pull, :step(:forward), :step(:inward)])

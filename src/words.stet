@@ -106,18 +106,20 @@ table move_text(move: Move) -> Str {
 
 fn refusal_text(app: App, refusal: Refusal) -> Text {
   match refusal {
-    :blocked(obstacle) => obstacle_text(obstacle)
+    :blocked(direction, obstacle) =>
+      obstacle_text(obstacle, app.game().can_step_after_waiting(direction))
     :jammed(clash) => clash_text(app.game(), clash)
     :no_lever => "There's no lever here to pull."
     :tune_over => ending(app)
   }
 }
 
-table obstacle_text(obstacle: Obstacle) -> Str {
-  :hub   => "That way is the hub, and all its teeth."
-  :rim   => "That way is off the carousel altogether."
-  :gap   => "She'd land in a gap. Go another way, or press Space to let the rings turn."
-  :horse => "A horse is in the way, and he's bolted down."
+table obstacle_text(obstacle: Obstacle, would_waiting_help: Bool) -> Str {
+  :hub   | _     => "That way is the hub, and all its teeth."
+  :rim   | _     => "That way is off the carousel altogether."
+  :gap   | true  => "She'd land in a gap. Go another way, or press Space to let the rings turn."
+  :gap   | false => "She'd land in a gap, and waiting won't help. Go another way."
+  :horse | _     => "A horse is in the way, and he's bolted down."
 }
 
 fn clash_text(position: Game, clash: Clash) -> Text {
