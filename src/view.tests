@@ -1334,3 +1334,17 @@ test "a refusal for a gap offers Space just if doing as it says gets her that st
     expect shown.contains(gap_that_stays) == not has_stepped
   }
 }
+
+test "a loss says how many waits u will take back, if that's two or more" {
+  check_shows("1{" ".repeat(14)}", [
+    "Press u to take back 14 waits, Backspace for one, or r to ride again.",
+  ])
+
+  keys = "1sss   ss{" ".repeat(each(6, 7))}"
+  expect words_after(keys, (40, 14)).contains(
+    "The tune is over, and its last beat didn't carry her past the lead horse. Press u to take back 6 waits, Backspace for one, or r to ride again."
+  )
+  check_undone("{keys}u", 6, waits: 6)
+  expect words_after("1sss{" ".repeat(9)}a ", (40, 14))
+    .contains("Press u to take back a move, or r to ride again.")
+}
