@@ -1348,3 +1348,35 @@ test "a loss says how many waits u will take back, if that's two or more" {
   expect words_after("1sss{" ".repeat(9)}a ", (40, 14))
     .contains("Press u to take back a move, or r to ride again.")
 }
+
+test "whatever a message says that u will take back, u takes back just that" (seed: u64) {
+  var app = App.new(), rng = random.new(seed)
+  var session = ui.Session.new((40 + rng.below(43), 14))
+
+  // Part of a win can gather every plume, and so lead to the other kinds of loss.
+  index = each(0..named_count)
+  route = winning_keys[index]
+  var keys: Text = route[..route.size - rng.below(9)]
+  keys.add(random_keys(edit rng, " wasd", 3) + " ".repeat(route.size))
+  keys.add(random_keys(edit rng, "   wasdru\x7f\x7f", 20))
+
+  app.board(index)
+  var trail: Trail = [Stop { game: app.ride().start() }]
+  for key in keys.chars {
+    follow(edit trail, key)
+    session.send_keys("{key}")
+    shown = unwrapped(render(edit session, edit app))
+    expect app.game() == latest(trail).game
+
+    var undone = copy trail
+    follow(edit undone, 'u')
+    count = trail.size - undone.size
+    if app.game().outcome() is :lost {
+      promise = if count == 1 { "a move" } else { "{count} waits, Backspace for one" }
+      expect shown.contains("Press u to take back {promise}, or r to ride again.")
+    } else if shown.contains("Press u") {
+      expect shown.contains("Back to the start. Press u to undo that.")
+      expect count == 1 and latest(trail).moves.is_empty()
+    }
+  }
+}
