@@ -25,6 +25,7 @@ None.
 15. While the window can show a ride, no single key but Ctrl-C takes me from playing to a quit that
     loses a move or a star. Choosing to stay changes nothing.
 16. A refusal for a gap offers Space if, and only if, waiting would let her take that step.
+17. When a message says what u will take back, u takes back just that.
 
 ## Other rules
 - Each ring has 16 places. Rings are numbered from 1 at the hub.
@@ -57,6 +58,8 @@ None.
 - Only a step, a pull or a restart divides two runs of waits, and not once it has been taken back.
 - When u takes back two waits or more, the message is like "Took back 3 waits." Any other undo brings
   the position's usual message. With nothing to take back, the message stays.
+- If u would take back two waits or more, a loss ends like "Press u to take back 14 waits, Backspace
+  for one, or r to ride again." Otherwise it ends "Press u to take back a move, or r to ride again."
 - All rides are open from the start. A ride's star lasts until the program ends, as nothing is saved.
 - Each letter key does the same as a capital, on every screen.
 - If any ride has a star or anything to take back, q asks first, also from the help and from g's

@@ -134,6 +134,8 @@ pub fn App.game(self) -> read Game { @position().game }
 
 pub fn App.score(self) -> Size { @position().score }
 
+pub fn App.moves_per_press(self) -> Size { @position().moves_per_press() }
+
 pub fn App.notice(self) -> Notice { @progress[@ride_index].notice }
 
 spec fn App.history(self) -> [Position] { @progress[@ride_index].history.positions() }

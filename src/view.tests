@@ -365,6 +365,9 @@ test "nothing that she plays by is lost at any size from 40 by 14 up" {
     "5aaaaaa s\r",
     "7ds s\r",
     "1sss   ssa    d",
+    "1sss   ss      ",
+    "1sss   s       ",
+    "7{" ".repeat(28)}",
     "1sss   ssa    dh",
     "7{winning_keys[6]}",
   )

@@ -135,7 +135,9 @@ fn demand_text(position: Game, demand: Demand, ring: Str) -> Text {
 
 fn ending(app: App) -> Text {
   if app.game().outcome() is :lost {
-    return "{loss_text(app.game())} Press u to take back a move, or r to ride again."
+    count = app.moves_per_press()
+    undone = if count > 1 { "{count} waits, Backspace for one" } else { "a move" }
+    return "{loss_text(app.game())} Press u to take back {undone}, or r to ride again."
   }
 
   next = if not rides.is_named(app.ride_index) {
