@@ -1383,3 +1383,13 @@ test "whatever a message says that u will take back, u takes back just that" (se
     }
   }
 }
+
+test "taking back waits says what her lever does, and nothing more if she isn't on one" {
+  size = each((40, 14), (80, 24))
+  shown = words_after("5ddddss  u", size)
+  expect shown.contains(" 14 left")
+  expect shown.contains(
+    "Took back 2 waits. Enter releases gear A, which turns ring 7 with ring 6. That takes a beat."
+  )
+  expect words_after("1  u", size).contains("Took back 2 waits. arrows step")
+}
