@@ -1393,3 +1393,27 @@ test "taking back waits says what her lever does, and nothing more if she isn't 
   )
   expect words_after("1  u", size).contains("Took back 2 waits. arrows step")
 }
+
+test "any undo that leaves her on a lever says what it does, at any width" (seed: u64) {
+  var app = App.new(), rng = random.new(seed)
+  var session = ui.Session.new((40 + rng.below(43), 14))
+
+  // On a ride with levers, this follows a win to just before one of its pulls.
+  index = each(2..named_count)
+  legs = winning_keys[index].split('\r').list()
+  session.send_keys("{index + 1}{legs[..1 + rng.below(legs.size - 1)].join("\r")}")
+  for _ in 0..6 {
+    session.send_keys(random_keys(edit rng, "\r\rwasdr", rng.below(2)) + " ".repeat(rng.below(5)))
+    session.send_keys(random_keys(edit rng, "uu\x7f", 1))
+    shown = unwrapped(render(edit session, edit app))
+    position = app.game()
+    :lever(at) = position.carousel.tile_at(position.ostrich) else continue
+    if position.beats_left == 0 { continue }
+
+    lever = position.gearbox.levers[at]
+    verb = if lever.is_engaged { "releases" } else { "engages" }
+    expect shown.contains(
+      "Enter {verb} gear {Char('A' + u8(at))}, which turns {words.gear_text(lever.gear)}. That takes a beat."
+    )
+  }
+}
