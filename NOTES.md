@@ -56,8 +56,9 @@ None.
 - If the ride's latest move is a wait, u takes back that wait and every wait straight before it.
   Backspace takes back just one. With either key, a step, a pull or a restart takes a press of its own.
 - Only a step, a pull or a restart divides two runs of waits, and not once it has been taken back.
-- When u takes back two waits or more, the message is like "Took back 3 waits." Any other undo brings
-  the position's usual message. With nothing to take back, the message stays.
+- When u takes back two waits or more, the message is like "Took back 3 waits." If that leaves her on
+  a lever, its usual description follows, at every size. Any other undo brings the position's usual
+  message. With nothing to take back, the message stays.
 - If u would take back two waits or more, a loss ends like "Press u to take back 14 waits, Backspace
   for one, or r to ride again." Otherwise it ends "Press u to take back a move, or r to ride again."
 - All rides are open from the start. A ride's star lasts until the program ends, as nothing is saved.

@@ -18,7 +18,7 @@ pub fn message(app: App) -> Text {
     :gathered(plume) => "She tucks in her {plume.name} plume. {goal(app.game())}"
     :pulled(lever) => pulled_text(app.game(), lever)
     :restarted => "Back to the start. Press u to undo that."
-    :took_back_waits(count) => "Took back {count} waits."
+    :took_back_waits(count) => took_back_text(app.game(), count)
     :nothing => situation(app)
   }
 }
@@ -42,14 +42,23 @@ fn drive_text(gear: Gear) -> Text {
   }
 }
 
+// What the lever that she stands on does, or none if she isn't on one.
+fn lever_text(position: Game) -> Text? {
+  :lever(index) = position.carousel.tile_at(position.ostrich) else return none
+  lever = position.gearbox.levers[index]
+  verb = if lever.is_engaged { "releases" } else { "engages" }
+  effect = gear_text(lever.gear)
+  "Enter {verb} gear {lever_name(index)}, which turns {effect}. That takes a beat."
+}
+
+fn took_back_text(position: Game, waits: Size) -> Text {
+  taken = "Took back {waits} waits."
+  if lever_text(position) is some(description) { "{taken} {description}" } else { taken }
+}
+
 fn situation(app: App) -> Text {
   position = app.game()
-  if position.carousel.tile_at(position.ostrich) is :lever(index) {
-    lever = position.gearbox.levers[index]
-    verb = if lever.is_engaged { "releases" } else { "engages" }
-    effect = gear_text(lever.gear)
-    return "Enter {verb} gear {lever_name(index)}, which turns {effect}. That takes a beat."
-  }
+  if lever_text(position) is some(description) { return description }
 
   if position.missing.is_empty() {
     goal(position)
