@@ -2,6 +2,7 @@
 import sockets { FakeSignals }
 import system { FakeEnv, FakeLog, FakeStdin, FakeStdout }
 import unix { FakeTerminal }
+import extra/tui
 
 with Env = FakeEnv.new(),
   Log = FakeLog.new(),
@@ -103,4 +104,27 @@ test "--ride with anything else gives the valid numbers, and leaves the terminal
   Env.arguments = "--ride{value}".words().map(word => "{word}")
   expect main() == 2 and Log.lines.any(line => line.contains("1-7 or 100-399"))
   expect Stdout.out.is_empty() and Terminal.mode is :normal
+}
+
+// The last screen of a run whose input arrives in these parts, 120 ms apart.
+fn screen_after_parts(parts: [Str]) -> Text {
+  start = Stdout.out.size
+  for index, part in parts { Stdin.after(1s + 120ms * index, part) }
+  Stdin.after(5s, "\x03")
+  expect main() == 130
+
+  (drawn, _) = Stdout.out[start..].cut_bytes("\x1b[?1049l")  // This leaves the full screen.
+  var screen = tui.Pane.new(80, 24, 0)
+  _ = screen.push(drawn)
+  screen.frame(0).text()
+}
+
+test "a slow arrow makes no move, and a capital after Esc alone still steps" {
+  run_as_written()
+  unmoved = screen_after_parts(["1s"])
+  expect unmoved.contains("13 left")
+
+  (first, rest) = each(("\x1b", "[D"), ("\x1b[", "D"), ("\x1b", "OD"), ("\x1bO", "D"))
+  expect screen_after_parts(["1s", first, rest]) == unmoved
+  expect screen_after_parts(["1s", "\x1b", "D"]) == screen_after_parts(["1sd"])
 }
