@@ -1417,3 +1417,38 @@ test "any undo that leaves her on a lever says what it does, at any width" (seed
     )
   }
 }
+
+test "an arrow that arrives in parts does no more than Esc, wherever and however long it pauses" {
+  earlier_keys = each("1sd", "1sd\x1b", "1sd\x1b[", "1sd?", "1sdg2", "1sdq")
+  arrow = "\x1b{each("|[", "[|", "|[|", "|O", "O|", "|O|")}{each("A", "B", "C", "D")}"
+  paused_size = each((40, 14), (39, 14))
+  var app = App.new(), session = ui.Session.new((40, 14))
+  _ = press(edit session, edit app, earlier_keys)
+  parts = arrow.split('|').list()
+  for index, part in parts {
+    session.resize(if index < parts.size - 1 { paused_size } else { (40, 14) })
+    _ = press(edit session, edit app, part)
+
+    // A turn of the mouse's wheel, a change of focus and a terminal's reply aren't keys.
+    session.send_keys("\x1b[<64;5;5M\x1b[I\x1b[?62c")
+    session.advance(1h)
+  }
+
+  is_escape = parts[0] == "\x1b" and paused_size.0 == 40
+  expect (app, session.has_quit())
+    == effect_of(if is_escape { "\x1b" } else { "" }, earlier_keys, (40, 14))
+}
+
+test "a capital steps unless the two keys before it began an arrow" (seed: u64) {
+  var app = App.new(), session = ui.Session.new((40, 14)), rng = random.new(seed)
+  app.board(0)
+  var trail: Trail = [Stop { game: app.ride().start() }], typed = ""
+  for key in random_keys(edit rng, "\x1b\x1b\x1b\x1b[[OOoABCDWSadR", 200).chars {
+    is_arrow = key is 'A'..='D' and (typed.ends_with("\x1b[") or typed.ends_with("\x1bO"))
+    if not is_arrow { follow(edit trail, key.lower_ascii()) }
+    typed.push_char(key)
+    session.send_keys("{key}")
+    _ = frame_of(edit session, edit app)
+    expect app.game() == latest(trail).game
+  }
+}
