@@ -32,6 +32,12 @@ around her, and that's the way the arrows point. Capitals work as small letters 
 | ? | Show the help |
 | q | Quit. Nothing is saved between runs, so if that would lose a move or a star, it asks first: y quits, and n or Esc stays. Under 40 by 14 it doesn't ask, and Ctrl-C never does |
 
+A terminal sends an arrow as Esc, then `[` or `O`, then a capital from A to D. If a slow connection
+pauses among those for more than 50 ms, the arrow makes no move, however long the pause, so press it
+again. Its Esc may still close the help or a question. Typing those three keys by hand does the same.
+One limit is left: a longer code, such as Ctrl-← or a click, can still be read as separate keys if
+it's split.
+
 | Mark | What it is |
 |-|-|
 | `@` `§` | The ostrich, and a plume |

@@ -2,6 +2,7 @@
 import extra/term_ui as ui
 import extra/tui { Run, Style }
 import ./app { App }
+import ./arrows
 import ./carousel { Plume }
 import ./layout { Panel }
 import ./look
@@ -27,6 +28,7 @@ const playing_keys: List<(Text, Text)> = [
 
 // This runs again after every key or timer, so change the state only inside a handler.
 pub fn show(edit app: App, is_shaded: Bool) {
+  arrows.drop_slow_ones()
   ui.with_size((columns, rows) => show_in_window(edit app, columns, rows, is_shaded))
 }
 

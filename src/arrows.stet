@@ -1,0 +1,38 @@
+// A terminal sends an arrow as Esc, then [ or O, then a capital from A to D. If a slow connection
+// pauses among those, they arrive as separate keys, and the capital would step the wrong way.
+import bytes { Bytes, encode_to, try_decode }
+import extra/term_ui as ui
+import extra/tui { Event }
+
+// How much of an arrow the latest keys spell.
+type Spelled = nothing | escape | all_but_letter | whole
+
+Spelled is Bytes
+
+fn Spelled.after(self, event: Event) -> Spelled {
+  match event {
+    :key(:escape, _) => :escape
+    :key(:char('[' | 'O'), :plain) if self is :escape => :all_but_letter
+    :key(:char('[' | 'O'), :alt) => :all_but_letter  // Esc and a quick second key are read as Alt.
+    :key(:char('A'..='D'), :plain) if self is :all_but_letter => :whole
+    :key(_, _) | :paste(_) => :nothing
+    else => self
+  }
+}
+
+// It's too late to act as the arrow, since its Esc may have closed a screen that ignores arrows.
+pub fn drop_slow_ones() {
+  ui.with_state(
+    "arrows",
+    "slow",
+    Spelled.nothing,
+    try_decode<Spelled>,
+    encode_to<Spelled>,
+    (edit spelled) => {
+      ui.intercept_keys(event => {
+        spelled = spelled.after(event)
+        spelled is :whole
+      })
+    },
+  )
+}
