@@ -120,6 +120,11 @@ pub spec fn App.has_same_rides(self, other: App) -> Bool {
   @progress == other.progress and @has_won == other.has_won
 }
 
+// They differ at most in whether the question about quitting is up.
+pub spec fn App.is_same_but_for_asking(self, other: App) -> Bool {
+  self == App { ..other, is_asking_to_quit: @is_asking_to_quit }
+}
+
 pub fn App.new() -> App {
   progress =
     rides.all.map(ride => Frozen.of(Progress { position: Position { game: ride.start() } }))
@@ -142,6 +147,10 @@ spec fn App.history(self) -> [Position] { @progress[@ride_index].history.positio
 
 // Whether any ride has a star, or anything to take back.
 pub fn App.has_something_to_lose(self) -> Bool {
+  claim result == any index: RideIndex {
+    @has_won[index] or not @progress[index].history.positions().is_empty()
+  }
+
   @has_won.has(true) or @progress.any(ride => not ride.history.is_empty())
 }
 
@@ -263,6 +272,11 @@ pub fn App.undo(edit self, reach: Reach) {
   } else {
     @history() + [@position()] == earlier[..earlier.size + 1 - count]
       and @notice() == if count >= 2 { :took_back_waits(count) } else { :nothing }
+  }
+
+  // u takes back just the number of moves that a loss gives.
+  claim if reach is :run_of_waits and not earlier.is_empty() {
+    earlier.size - @history().size == old @moves_per_press()
   }
 
   // A press that takes back several moves loses no step, pull or restart, and leaves no wait

@@ -155,13 +155,35 @@ pub fn Game.play(edit self, move: Move) -> Refusal? {
 
 // Whether she could take this step after one wait or more. The step needs a beat of its own.
 pub fn Game.can_step_after_waiting(self, direction: Direction) -> Bool {
+  claim result == any waits in 1..@beats_left { allows_step(after_waits(self, waits), direction) }
+
   var later = copy self
-  while later.beats_left > 1 {
+  for waits in 1..@beats_left {
+    invariant later == after_waits(self, waits - 1) and later.beats_left == @beats_left - waits + 1
+    invariant every fewer in 1..waits { not allows_step(after_waits(self, fewer), direction) }
+
     _ = later.play(:wait)
+    prove allows_step(later, direction) == allows_step(after_waits(self, waits), direction)
     if later.carousel.landing(later.ostrich, direction) is :lands(_) { return true }
   }
 
   false
+}
+
+spec fn after_waits(start: Game, waits: Int) -> Game {
+  if waits <= 0 { start } else { after_wait(after_waits(start, waits - 1)) }
+}
+
+// Only the prover uses this. A spec function can't assume that a call which edits a value returns.
+fn after_wait(start: Game) -> Game {
+  var position = copy start
+  _ = position.play(:wait)
+  position
+}
+
+// Game.play claims that it accepts just these steps.
+spec fn allows_step(position: Game, direction: Direction) -> Bool {
+  position.beats_left > 0 and position.carousel.landing(position.ostrich, direction) is :lands(_)
 }
 
 // This looks back from the end of a turn: she's beside the horse's ring and ahead of him, by no

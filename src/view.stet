@@ -28,6 +28,8 @@ const playing_keys: List<(Text, Text)> = [
 
 // This runs again after every key or timer, so change the state only inside a handler.
 pub fn show(edit app: App, is_shaded: Bool) {
+  claim never uses ui.quit except [show_in_window]
+
   arrows.drop_slow_ones()
   ui.with_size((columns, rows) => show_in_window(edit app, columns, rows, is_shaded))
 }
@@ -38,6 +40,18 @@ fn show_in_window(edit app: App, columns: Size, rows: Size, is_shaded: Bool) {
 
   // Nothing that's pressed while choosing a ride changes any ride.
   claim if old app.question is not none { app.has_same_rides(old app) }
+
+  // While the window can show a ride, a quit that loses anything needs a y to the question.
+  claim before ui.quit() {
+    if columns >= 40 and rows >= 14 and old app.has_something_to_lose() {
+      old app.is_asking_to_quit and is_typed('y') returned true
+    }
+  }
+
+  // Nothing changes behind that question, so choosing to stay brings back just what was there.
+  claim if old app.is_asking_to_quit or app.is_asking_to_quit {
+    app.is_same_but_for_asking(old app)
+  }
 
   if columns < layout.min_columns or rows < layout.min_rows {
     ask_for_room()
@@ -51,6 +65,7 @@ fn show_in_window(edit app: App, columns: Size, rows: Size, is_shaded: Bool) {
 
   if is_typed('q') {
     if app.has_something_to_lose() { app.is_asking_to_quit = true } else { ui.quit() }
+    return
   }
 
   if app.question is not none {
