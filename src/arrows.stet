@@ -1,13 +1,10 @@
 // A terminal sends an arrow as Esc, then [ or O, then a capital from A to D. If a slow connection
 // pauses among those, they arrive as separate keys, and the capital would step the wrong way.
-import bytes { Bytes, encode_to, try_decode }
 import extra/term_ui as ui
 import extra/tui { Event }
 
 // How much of an arrow the latest keys spell.
 type Spelled = nothing | escape | all_but_letter | whole
-
-Spelled is Bytes
 
 fn Spelled.after(self, event: Event) -> Spelled {
   match event {
@@ -26,8 +23,8 @@ pub fn drop_slow_ones() {
     "arrows",
     "slow",
     Spelled.nothing,
-    try_decode<Spelled>,
-    encode_to<Spelled>,
+    name => Spelled.from_name(try name.utf8()),
+    (spelled, edit name) => name.extend(spelled.name),
     (edit spelled) => {
       ui.intercept_keys(event => {
         spelled = spelled.after(event)
