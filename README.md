@@ -68,7 +68,7 @@ other, and that the screen shows and words the result correctly, are only tested
   rides on its ring until a lever is pulled.
 - Undo brings back a position that she was in, keeps every move before it, and stays on that ride.
 - Backspace takes back one wait, step, pull or restart. So does u, except that after a wait it takes
-  back the whole run of waits, and nothing else.
+  back the whole run of waits, and nothing else. That a loss gives that number is only tested.
 - Only undo discards a move. Showing a ride or asking for a hint changes no position. A restart does
   nothing if no beat has been played.
 - Each step and pull adds one to the score, and a wait or a refused move adds nothing. A restart sets
@@ -85,6 +85,11 @@ other, and that the screen shows and words the result correctly, are only tested
   fewest to bring a win back in reach, and that a hinted move leads to a win, are only tested.
 - Under 40 by 14, no key changes a ride, which ride is shown or whether the help is up. Learning the
   window's size is only tested.
+- From 40 by 14 up, if any ride has a star or anything to take back, the game quits only at a y to its
+  question. Ctrl-C and signals are the terminal library's, and end it regardless. Asking, and choosing
+  to stay, change nothing else. That q asks, y quits and n or Esc stays is only tested.
+- The game finds that waiting would help a step just when some number of waits would let her take it,
+  on the last beat or sooner. That a refusal for a gap offers Space just then is only tested.
 
 ## What's only tested
 - That each ride opens as it was designed, with a score of 0, no star and nothing to undo.
@@ -104,10 +109,13 @@ other, and that the screen shows and words the result correctly, are only tested
 - That the swings, leaps, pulls, jams and winning sides that a ride's advice speaks of can happen.
 - The map and the wheel. At 80 by 24, each place's mark and its gold are compared with a plain
   sketch after every move of a win on each ride, and after random moves off those routes.
-- That a small terminal loses nothing that she plays by. Nine rides' starts, two jams, a win, a loss,
-  a hint and g's question are drawn at every size from 40 by 14 to 82 by 26. The other rides' starts,
-  and a jam on each Grand ride, are drawn at three sizes. The rows that the panel is given are proved
-  to fit, but not that each part keeps to its rows.
+- That a small terminal loses nothing that she plays by. Nine rides' starts, two jams, a win, four
+  losses, a hint and g's question are drawn at every size from 40 by 14 to 82 by 26. The other rides'
+  starts, and a jam on each Grand ride, are drawn at three sizes. The rows that the panel is given are
+  proved to fit, but not that each part keeps to its rows.
+- That an undo that leaves her on a lever, while the tune plays, says what the lever does.
+- That an arrow makes no move if it's split in any way, on a ride, the help or either question, and
+  that other capitals still step.
 - That a smaller window shows only the request for a larger one, at every such size up to 82 by 26.
 - That the game keeps up with a key that's held down, and undoes 300 restarts with u and with
   Backspace, on the last ride.
