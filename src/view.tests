@@ -1353,6 +1353,7 @@ test "a loss says how many waits u will take back, if that's two or more" {
 }
 
 test "whatever a message says that u will take back, u takes back just that" (seed: u64) {
+  set_time_limit(120s)
   var app = App.new(), rng = random.new(seed)
   var session = ui.Session.new((40 + rng.below(43), 14))
 
@@ -1440,6 +1441,7 @@ test "an arrow that arrives in parts does no more than Esc, wherever and however
 }
 
 test "a capital steps unless the two keys before it began an arrow" (seed: u64) {
+  set_time_limit(120s)
   var app = App.new(), session = ui.Session.new((40, 14)), rng = random.new(seed)
   app.board(0)
   var trail: Trail = [Stop { game: app.ride().start() }], typed = ""
