@@ -6,7 +6,8 @@ horse on the tune's last beat, from a ring beside his. There are seven rides to 
 hundred more: Gentle from 100, Geared from 200 and Grand from 300 to 399.
 
 Your score is the number of steps and pulls that you took, and waiting is free. A ride's par is the
-lowest score that wins it.
+lowest score that wins it. A win earns that ride's star, and every ride is open from the start. The
+tune is silent and moves on a beat with each step, wait or pull, so there's no hurry.
 
     stet build
     tmp/main
@@ -31,12 +32,6 @@ around her, and that's the way the arrows point. Capitals work as small letters 
 | g | Go to any ride. Type its number and press Enter, or Esc to cancel |
 | ? | Show the help |
 | q | Quit. Nothing is saved between runs, so if that would lose a move or a star, it asks first: y quits, and n or Esc stays. Under 40 by 14 it doesn't ask, and Ctrl-C never does |
-
-A terminal sends an arrow as Esc, then `[` or `O`, then a capital from A to D. If a slow connection
-pauses among those for more than 50 ms, the arrow makes no move, however long the pause, so press it
-again. Its Esc may still close the help or a question. Typing those three keys by hand does the same.
-One limit is left: a longer code, such as Ctrl-← or a click, can still be read as separate keys if
-it's split.
 
 | Mark | What it is |
 |-|-|
