@@ -1,32 +1,11 @@
-// A Session runs the view with no terminal.
 import random
 import extra/tui { Frame }
 import ./game { Game, Move }
 import ./graded
 import ./hint
 import ./sketch
-
-fn frame_of(edit session: ui.Session, edit app: App) -> Frame {
-  session.render((edit provider) => with ui.View = edit provider { show(edit app, false) })
-}
-
-fn render(edit session: ui.Session, edit app: App) -> Text {
-  frame_of(edit session, edit app).text()
-}
-
-// Types these keys, and waits for the rings to settle.
-fn press(edit session: ui.Session, edit app: App, keys: Str) -> Frame {
-  session.send_keys(keys)
-  loop {
-    frame = frame_of(edit session, edit app)
-    session.advance(session.next_timeout() else return frame)
-  }
-}
-
-// The screen once the poster is dismissed, these keys are typed and the rings have settled.
-fn screen_after(keys: Str, size: (Int, Int) = (80, 24)) -> Text {
-  var app = App.new(), session = ui.Session.new(size)
-  press(edit session, edit app, " {keys}").text()
+import ./view_tests/player {
+  NamedIndex, Player, check_shows, random_keys, screen_after, unwrapped, winning_keys, words_after,
 }
 
 test "the first ride is unrolled around the ostrich" {
@@ -49,25 +28,6 @@ test "u takes back a move, and r all of them" {
 }
 
 test "a number boards that ride" { expect screen_after("s7").contains("7. The Grand Gallop") }
-
-// The screen's words, however they were wrapped.
-fn words_after(keys: Str, size: (Int, Int) = (80, 24)) -> Text {
-  unwrapped(screen_after(keys, size))
-}
-
-fn unwrapped(screen: Str) -> Text { screen.replace("\n", " ").words().list().join(" ") }
-
-type NamedIndex = Int where 0 <= it < named_count
-
-const winning_keys: [Text; named_count] = [
-  "sss   ssa     ",
-  "a swa sa s s    ",
-  "ss s   w \rdd sss",
-  "ddssdddd\r    sdddd  ",
-  "ddddss\rdww \rssds    ",
-  "dd\rwdds\rdawdsw s \rs     ",
-  "sdassds  \r ww\r wdsd\rssw     ",
-]
 
 test "a lever that would jam names both gears, and what each asks, and costs no beat" {
   screen = words_after("5aaaaaa s\r")
@@ -125,20 +85,20 @@ test "the wheel is left out if the terminal is too small for it" {
 }
 
 test "the rings glide from where they were, and settle within half a second" {
-  var app = App.new(), session = ui.Session.new((80, 24))
+  var player = Player.new()
   old_ring = "2 · · · ·     · · · · · ·     · · +2"
   new_ring = "2 · · · · ·     · · · · · ·     · +2"
-  session.send_keys(" ")
-  expect render(edit session, edit app).contains(old_ring)
+  player.send(" ")
+  expect player.screen().contains(old_ring)
 
-  session.send_keys(" ")
-  expect render(edit session, edit app).contains(old_ring)
+  player.send(" ")
+  expect player.screen().contains(old_ring)
   for _ in 0..16 {
-    session.advance(30ms)
-    _ = render(edit session, edit app)
+    player.advance(30ms)
+    _ = player.screen()
   }
 
-  expect render(edit session, edit app).contains(new_ring) and session.next_timeout() is none
+  expect player.screen().contains(new_ring) and player.session.next_timeout() is none
 }
 
 const named_keys: List<(Text, Text)> = [
@@ -175,15 +135,15 @@ test "? brings the poster back, and no move is made behind it" {
 // A hint is left to the other tests, since on the last ride it takes too long to ask for many.
 test "any keys can be drawn at any size" (choices: List<u8>, columns: u8, rows: u8) {
   keys = "wasdsd  \rur?1234567npg09"
-  var app = App.new(), session = ui.Session.new((columns / 2, rows / 6))
+  var player = Player.new((columns / 2, rows / 6))
   for choice in choices.first_items(30) {
     at = choice % keys.size
-    session.send_keys(keys[at..at + 1])
-    session.advance(30ms)
-    frame = session.render((edit provider) => with ui.View = edit provider { show(edit app, true) })
-    if columns / 2 >= 40 and rows / 6 >= 14 and not app.is_poster_up {
+    player.send(keys[at..at + 1])
+    player.advance(30ms)
+    frame = player.frame(is_shaded: true)
+    if columns / 2 >= 40 and rows / 6 >= 14 and not player.app.is_poster_up {
       expect frame.text().contains("@")
-      check_readouts(frame, app)
+      check_readouts(frame, player.app)
     }
   }
 }
@@ -198,16 +158,16 @@ test "the longest messages aren't cut short on a narrow terminal" {
 }
 
 test "a win throws confetti, which clears by itself or with an undo" {
-  var app = App.new(), session = ui.Session.new((80, 24))
-  session.send_keys(" {winning_keys[0]}")
+  var player = Player.new()
+  player.send(" {winning_keys[0]}")
   for _ in 0..30 {
-    _ = render(edit session, edit app)
-    session.advance(30ms)
+    _ = player.screen()
+    player.advance(30ms)
   }
 
-  expect render(edit session, edit app).contains("*")
-  session.send_keys("u")
-  expect not render(edit session, edit app).contains("*")
+  expect player.screen().contains("*")
+  player.send("u")
+  expect not player.screen().contains("*")
   expect not screen_after(winning_keys[0]).contains("*")
 }
 
@@ -242,10 +202,10 @@ fn check_pictures(frame: Frame, position: Game) {
 
 test "the map and the wheel show the game after each move of a win" {
   index = each(0..named_count)
-  var app = App.new(), session = ui.Session.new((80, 24))
+  var player = Player.new()
   for key in "{index + 1}{winning_keys[index]}".chars {
-    frame = press(edit session, edit app, "{key}")
-    check_pictures(frame, app.game())
+    frame = player.press("{key}")
+    check_pictures(frame, player.app.game())
   }
 }
 
@@ -255,23 +215,23 @@ test "the map and the wheel show the game wherever she strays" (
   followed: u8,
   choices: [u8; 6],
 ) {
-  var app = App.new(), session = ui.Session.new((80, 24))
+  var player = Player.new()
   route = winning_keys[index]
-  session.send_keys("{index + 1}{route[..followed % route.size]}")
+  player.send("{index + 1}{route[..followed % route.size]}")
   keys = "wasd \ru".char_list()
   for choice in choices {
-    frame = press(edit session, edit app, "{keys[choice % keys.size]}")
-    check_pictures(frame, app.game())
+    frame = player.press("{keys[choice % keys.size]}")
+    check_pictures(frame, player.app.game())
   }
 }
 
 test "a reversed ring glides from where it was too, on the map and on the wheel" {
-  var app = App.new(), session = ui.Session.new((80, 24))
-  before = press(edit session, edit app, "3ss s   w \r")
-  expect app.game().gearbox.amounts[6] == -2
+  var player = Player.new()
+  before = player.press("3ss s   w \r")
+  expect player.app.game().gearbox.amounts[6] == -2
 
-  session.send_keys(" ")
-  first = frame_of(edit session, edit app)
+  player.send(" ")
+  first = player.frame()
   expect sketch.cut_out(first, (44, 4), (36, 7)) == sketch.cut_out(before, (44, 4), (36, 7))
   expect sketch.cut_out(first, (0, 0), (43, 21))
     == sketch.cut_out(before, (0, 0), (43, 21)).map(row => row.replace("♪06", "♪05"))
@@ -371,14 +331,14 @@ test "nothing that she plays by is lost at any size from 40 by 14 up" {
     "1sss   ssa    dh",
     "7{winning_keys[6]}",
   )
-  var app = App.new(), session = ui.Session.new((80, 24))
-  _ = press(edit session, edit app, keys)
-  map = sketch.map_rows(app.game())
+  var player = Player.new()
+  _ = player.press(keys)
+  map = sketch.map_rows(player.app.game())
   for columns in 40..=82 {
     for rows in 14..=26 {
-      session.resize((columns, rows))
-      frame = frame_of(edit session, edit app)
-      check_readouts(frame, app)
+      player.resize((columns, rows))
+      frame = player.frame()
+      check_readouts(frame, player.app)
       screen = frame.text()
       expect map.all(row => screen.contains(row))
     }
@@ -425,19 +385,19 @@ test "a jam among five levers blames just the two that disagree" {
 // These are the narrowest screens that give a message four, three and two rows.
 test "all that's said on the way to a win fits on a short screen" {
   index = each(0..named_count)
-  var app = App.new(), session = ui.Session.new((each(40, 60, 80), 14))
+  var player = Player.new((each(40, 60, 80), 14))
   for key in "{index + 1}{winning_keys[index]}".chars {
-    frame = press(edit session, edit app, "{key}")
-    check_readouts(frame, app)
+    frame = player.press("{key}")
+    check_readouts(frame, player.app)
   }
 }
 
 test "once she has every plume, the message says whether she's on gold, or if there's any" {
   index = each(0..named_count)
-  var app = App.new(), session = ui.Session.new((80, 24))
+  var player = Player.new()
   for key in "{index + 1}{winning_keys[index]}".chars {
-    shown = unwrapped(press(edit session, edit app, "{key}").text())
-    position = app.game()
+    shown = unwrapped(player.press("{key}").text())
+    position = player.app.game()
     if not position.missing.is_empty() or position.beats_left == 0 { continue }
     if position.carousel.tile_at(position.ostrich) is :lever(_) { continue }
 
@@ -470,13 +430,13 @@ test "while plumes are missing, the advice is given just if the gears are as the
   strays = choices.map(choice => "wasd \ru".char_list()[choice % 7])
   route = winning_keys[index]
   for followed in 0..route.size {
-    var app = App.new(), session = ui.Session.new((40, 14))
-    session.send_keys("{index + 1}{route[..followed]}")
+    var player = Player.new((40, 14))
+    player.send("{index + 1}{route[..followed]}")
     for key in strays {
-      session.send_keys("{key}")
-      shown = unwrapped(render(edit session, edit app))
-      position = app.game()
-      is_idle = app.notice() is :nothing
+      player.send("{key}")
+      shown = player.words()
+      position = player.app.game()
+      is_idle = player.app.notice() is :nothing
         and position.outcome() is :playing
         and position.carousel.tile_at(position.ostrich) is not :lever(_)
       is_as_started = position.gearbox.levers == ride.levers
@@ -506,19 +466,21 @@ fn can_win(position: Game) -> Bool {
 
 // If the ride can't be won, the hint in this frame asks for just enough presses of u, and says how
 // many moves they take back.
-fn check_hinted_undos(frame: Frame, edit session: ui.Session, edit app: App) {
-  check_readouts(frame, app)
-  if can_win(app.game()) { return }
+fn check_hinted_undos(frame: Frame, edit player: Player) {
+  check_readouts(frame, player.app)
+  if can_win(player.app.game()) { return }
 
   shown = unwrapped(frame.text())
-  beats_left = app.game().beats_left
+  beats_left = player.app.game().beats_left
   for key in undo_keys(shown).chars {
-    expect not can_win(app.game())
-    _ = press(edit session, edit app, "{key}")
+    expect not can_win(player.app.game())
+    _ = player.press("{key}")
   }
 
-  expect can_win(app.game())
-  expect shown.contains("back {(app.game().beats_left - beats_left).with_noun("move", "moves")}.")
+  expect can_win(player.app.game())
+  expect shown.contains(
+    "back {(player.app.game().beats_left - beats_left).with_noun("move", "moves")}."
+  )
 }
 
 test "wherever she strays, the presses that a hint asks for go back just far enough to win" (
@@ -527,11 +489,11 @@ test "wherever she strays, the presses that a hint asks for go back just far eno
   choices: [u8; 8],
 ) {
   set_time_limit(120s)
-  var app = App.new(), session = ui.Session.new((40, 14))
+  var player = Player.new((40, 14))
   route = winning_keys[index]
   strays = choices.map(choice => "{"wasd \r".char_list()[choice % 6]}").join("")
-  frame = press(edit session, edit app, "{index + 1}{route[..followed % route.size]}{strays}h")
-  check_hinted_undos(frame, edit session, edit app)
+  frame = player.press("{index + 1}{route[..followed % route.size]}{strays}h")
+  check_hinted_undos(frame, edit player)
 }
 
 test "Backspace takes back a move on a terminal that sends it as Ctrl-H" {
@@ -558,14 +520,9 @@ test "each named key works in each form that terminals send it in" {
 
 // The number of the ring that the map shows her on, on an 80 by 24 screen.
 fn ring_after(keys: Str) -> Int {
-  var app = App.new(), session = ui.Session.new((80, 24))
-  map = sketch.cut_out(press(edit session, edit app, keys), (44, 4), (36, 7))
+  var player = Player.new()
+  map = sketch.cut_out(player.press(keys), (44, 4), (36, 7))
   1 + (map.find_where(row => row.contains("@")) else panic("she isn't on the map"))
-}
-
-fn check_shows(keys: Str, phrases: [Str]) {
-  shown = words_after(keys)
-  for phrase in phrases { expect shown.contains(phrase) }
 }
 
 test "u takes back a restart, and a second r adds nothing to take back" {
@@ -637,10 +594,10 @@ test "a ride keeps its message through its own digit, or a visit to another ride
 }
 
 test "one ride's glide and confetti aren't drawn on another" {
-  var app = App.new(), session = ui.Session.new((80, 24))
+  var player = Player.new()
   keys = "1{winning_keys[0]}2"
-  session.send_keys(keys)
-  expect render(edit session, edit app) == screen_after(keys) and session.next_timeout() is none
+  player.send(keys)
+  expect player.screen() == screen_after(keys) and player.session.next_timeout() is none
 }
 
 // A plain model of a ride: each position that undo can go back to, and last the one on screen.
@@ -675,12 +632,6 @@ fn follow(edit trail: Trail, key: Char) {
   }
 }
 
-// Generated bytes lean toward 0, and would seldom choose the later keys.
-fn random_keys(edit rng: random.Rng, keys: Str, count: Size) -> Text {
-  choices = keys.char_list()
-  List.filled_by(count, _ => "{choices[rng.below(choices.size)]}").join("")
-}
-
 test "whatever is pressed, each ride keeps every position that u hasn't taken back" (
   first: NamedIndex,
   seed: u64,
@@ -692,55 +643,55 @@ test "whatever is pressed, each ride keeps every position that u hasn't taken ba
     + random_keys(edit rng, "wasd \rurr{first + 1}{second + 1}", 24)
   undos = "u".repeat(typed.size)
 
-  var app = App.new(), session = ui.Session.new((40, 14))
+  var player = Player.new((40, 14))
   var trails: List<Trail> = rides.named.map(ride => [Stop { game: ride.start() }]), shown = 0
   for key in "{first + 1}{typed}{second + 1}{undos}{first + 1}{undos}".chars {
-    session.send_keys("{key}")
-    frame = frame_of(edit session, edit app)
+    player.send("{key}")
+    frame = player.frame()
     if key.to_digit(10) is some(number) { shown = number - 1 }
     follow(edit trails[shown], key)
-    expect app.ride_index == shown and app.game() == latest(trails[shown]).game
-    expect app.score() == latest(trails[shown]).moves.count(move => move is not :wait)
-    check_readouts(frame, app)
+    expect player.app.ride_index == shown and player.app.game() == latest(trails[shown]).game
+    expect player.app.score() == latest(trails[shown]).moves.count(move => move is not :wait)
+    check_readouts(frame, player.app)
   }
 }
 
 // The later rides take too long to search at each press.
 test "a hint's count is exact after restarts, undos and a visit to another ride" (seed: u64) {
-  var app = App.new(), session = ui.Session.new((40, 14)), rng = random.new(seed)
+  var player = Player.new((40, 14)), rng = random.new(seed)
   number = 1 + rng.below(3)
   strays = random_keys(edit rng, "wasdsd \ruur", 30) + " ".repeat(rng.below(16))
   elsewhere = random_keys(edit rng, "wasd ur", 6)
-  frame = press(edit session, edit app, "{number}{strays}h4{elsewhere}{number}")
-  check_hinted_undos(frame, edit session, edit app)
+  frame = player.press("{number}{strays}h4{elsewhere}{number}")
+  check_hinted_undos(frame, edit player)
 }
 
 const request = "Make the window at least 40 by 14, or press q to quit."
 
 test "a small window asks to be larger, drops keys, and then gives the ride back" {
-  var app = App.new(), session = ui.Session.new((80, 24))
-  _ = press(edit session, edit app, "1sss")
+  var player = Player.new()
+  _ = player.press("1sss")
   for size in [(80, 10), (39, 14), (40, 13)] {
-    session.resize(size)
-    expect unwrapped(render(edit session, edit app)) == request
-    expect unwrapped(press(edit session, edit app, "ur2 ?").text()) == request
+    player.resize(size)
+    expect player.words() == request
+    expect unwrapped(player.press("ur2 ?").text()) == request
   }
 
-  session.resize((40, 14))
-  screen = render(edit session, edit app)
+  player.resize((40, 14))
+  screen = player.screen()
   expect screen == screen_after("1sss", (40, 14)) and screen.contains("11 left")
-  expect screen.contains(sketch.map_rows(app.game()).join("\n"))
+  expect screen.contains(sketch.map_rows(player.app.game()).join("\n"))
 }
 
 test "at every size under 40 by 14, the screen has as much of the request as fits, and no more" {
-  var app = App.new(), session = ui.Session.new((80, 24))
-  _ = press(edit session, edit app, each("", "1s"))
+  var player = Player.new()
+  _ = player.press(each("", "1s"))
   letters = request.replace(" ", "")
   for columns in 0..=82 {
     for rows in 0..=26 {
       if columns >= 40 and rows >= 14 { continue }
-      session.resize((columns, rows))
-      screen = render(edit session, edit app)
+      player.resize((columns, rows))
+      screen = player.screen()
       shown = unwrapped(screen).replace(" ", "")
       is_full = columns == 0 or screen.lines().count(row => not row.is_blank()) == rows
       expect shown == letters or (is_full and letters.starts_with(shown))
@@ -750,26 +701,26 @@ test "at every size under 40 by 14, the screen has as much of the request as fit
 
 // The keys come before the small window has been drawn, as well as after.
 test "no key changes a ride or the help while the window is too small" {
-  var app = App.new(), session = ui.Session.new((80, 24))
-  before = press(edit session, edit app, each("", "5ddddss", "1sssh", "1s?", "1sg3", "1sq")).text()
-  kept = copy app
+  var player = Player.new()
+  before = player.press(each("", "5ddddss", "1sssh", "1s?", "1sg3", "1sq")).text()
+  kept = copy player.app
   size = each((80, 13), (39, 24), (0, 0))
-  for event in session.active_events() {
+  for event in player.session.active_events() {
     if event is :key(:char('q' | 'Q'), _) { continue }
-    session.resize(size)
+    player.resize(size)
     for _ in 0..2 {
-      session.send_event(event)
-      _ = frame_of(edit session, edit app)
-      expect app == kept and not session.has_quit()
+      player.session.send_event(event)
+      _ = player.frame()
+      expect player.app == kept and not player.has_quit()
     }
 
-    session.resize((80, 24))
-    expect render(edit session, edit app) == before
+    player.resize((80, 24))
+    expect player.screen() == before
   }
 
-  session.resize(size)
-  _ = press(edit session, edit app, "q")
-  expect session.has_quit()
+  player.resize(size)
+  _ = player.press("q")
+  expect player.has_quit()
 }
 
 test "the game can be played with Caps Lock on" {
@@ -796,11 +747,11 @@ test "every capital does what its small letter does, on every screen" {
 
 // The state, and whether the game has quit, once a key is pressed at this size after some others.
 fn effect_of(key: Str, earlier_keys: Str, size: (Int, Int)) -> (App, Bool) {
-  var app = App.new(), session = ui.Session.new((40, 14))
-  _ = press(edit session, edit app, earlier_keys)
-  session.resize(size)
-  _ = press(edit session, edit app, key)
-  (app, session.has_quit())
+  var player = Player.new((40, 14))
+  _ = player.press(earlier_keys)
+  player.resize(size)
+  _ = player.press(key)
+  (player.app, player.has_quit())
 }
 
 test "the last ride's advice warns of jams, and is whole at 40 by 14" {
@@ -828,27 +779,27 @@ test "waits, refused moves and undone moves don't count" {
 }
 
 // Presses the key that each hint names until the tune ends, and returns the last screen's words.
-fn follow_hints(edit session: ui.Session, edit app: App) -> Text {
-  for _ in 0..app.game().beats_left {
-    session.send_keys("h")
-    shown = unwrapped(render(edit session, edit app))
+fn follow_hints(edit player: Player) -> Text {
+  for _ in 0..player.app.game().beats_left {
+    player.send("h")
+    shown = player.words()
     (_, key) = named_keys.first_where(((name, _)) => shown.contains(name)) else panic("{shown}")
-    session.send_keys(key)
+    player.send(key)
   }
 
-  unwrapped(render(edit session, edit app))
+  player.words()
 }
 
 test "following the hints scores par on all seven, and then points to more rides" {
   set_time_limit(120s)
-  var app = App.new(), session = ui.Session.new((40, 14))
+  var player = Player.new((40, 14))
   for index, par in [6, 8, 10, 14, 15, 17, 19] {
-    _ = press(edit session, edit app, "{index + 1}")
-    shown = follow_hints(edit session, edit app)
+    _ = player.press("{index + 1}")
+    shown = follow_hints(edit player)
     expect shown.contains("Score {par}, par {par}.") and shown.contains("All seven") == (index == 6)
   }
 
-  expect unwrapped(render(edit session, edit app)).contains(
+  expect player.words().contains(
     "On the very last note, in all her plumes, the ostrich overtakes! Score 19, par 19. All seven won! Press g for more rides."
   )
 }
@@ -862,40 +813,37 @@ test "100 follows 7, and 1 follows 399" {
 
 test "n goes through every new ride, with its number and its par, and p goes back" {
   set_time_limit(120s)
-  var app = App.new(), session = ui.Session.new(each((40, 14), (80, 14), (80, 24)))
+  var player = Player.new(each((40, 14), (80, 14), (80, 24)))
   var screens = List<Text>()
-  screens.push(press(edit session, edit app, "7").text())
+  screens.push(player.press("7").text())
   for number in 100..=399 {
-    frame = press(edit session, edit app, "n")
+    frame = player.press("n")
     screen = frame.text()
     expect screen.contains("{number}. {["Gentle", "Geared", "Grand"][number / 100 - 1]}")
-    expect unwrapped(screen).contains("Par is {app.ride().par} steps and pulls. Waiting is free.")
+    expect unwrapped(screen)
+      .contains("Par is {player.app.ride().par} steps and pulls. Waiting is free.")
     expect sketch.map_rows(graded.all[number - 100].start()).all(row => screen.contains(row))
-    check_readouts(frame, app)
+    check_readouts(frame, player.app)
     screens.push(screen)
   }
 
-  for screen in reverse screens[..300] {
-    expect press(edit session, edit app, "p").text() == screen
-  }
+  for screen in reverse screens[..300] { expect player.press("p").text() == screen }
 }
 
 test "following the hints wins a new ride at par, and lights its star and no other" {
   number = each(100, 199, 200, 299, 300, 399)
-  var app = App.new(), session = ui.Session.new((80, 24))
-  start = press(edit session, edit app, "g{number}\r").text()
-  par = app.ride().par
+  var player = Player.new()
+  start = player.press("g{number}\r").text()
+  par = player.app.ride().par
   expect start.contains("{number}. G") and start.contains("Par is {par} steps")
   expect stars_in(start) == "☆"
 
-  won = follow_hints(edit session, edit app)
+  won = follow_hints(edit player)
   expect won.contains("overtakes! Score {par}, par {par}. Press n for another ride.")
-  for keys in ["", "rnp"] {
-    expect stars_in(press(edit session, edit app, keys).text()) == "★"
-  }
+  for keys in ["", "rnp"] { expect stars_in(player.press(keys).text()) == "★" }
 
-  expect stars_in(press(edit session, edit app, "7nn").text()) == "☆"
-  expect stars_in(press(edit session, edit app, "1").text()) == "☆☆☆☆☆☆☆"
+  expect stars_in(player.press("7nn").text()) == "☆"
+  expect stars_in(player.press("1").text()) == "☆☆☆☆☆☆☆"
 }
 
 // The last word of the title's row.
@@ -931,21 +879,21 @@ test "g takes three digits, drops other keys, and shows that ride as it was left
 }
 
 test "a number that's no ride is refused, and the question is asked afresh" {
-  var app = App.new(), session = ui.Session.new((80, 24))
-  before = press(edit session, edit app, "1s").text()
+  var player = Player.new()
+  before = player.press("1s").text()
   expect before.contains("13 left") and unwrapped(before).contains(rides.named[0].advice)
 
-  session.send_keys("g")
+  player.send("g")
   for (digits, number) in [("400", 400), ("0", 0), ("8", 8), ("99", 99), ("000", 0), ("099", 99)] {
-    screen = press(edit session, edit app, "{digits}\r").text()
+    screen = player.press("{digits}\r").text()
     expect screen.contains("There's no ride {number}.") and typed_in(screen) == ""
   }
 
   for keys in ["\x1b", "g\r", "g23\x1b", "g8\r\r", "g2\x7f\x7f\r"] {
-    expect press(edit session, edit app, keys).text() == before
+    expect player.press(keys).text() == before
   }
 
-  expect press(edit session, edit app, "g003\r").text() == screen_after("3")
+  expect player.press("g003\r").text() == screen_after("3")
 }
 
 test "Backspace takes back no move while it asks, and does again once the question is gone" {
@@ -959,29 +907,29 @@ test "g closes the help, and canceling doesn't bring it back" {
 }
 
 test "a small window keeps the question, and drops its keys" {
-  var app = App.new(), session = ui.Session.new((80, 24))
-  _ = press(edit session, edit app, "1g3")
-  session.resize((80, 10))
-  expect unwrapped(press(edit session, edit app, "9\r").text()) == request
-  session.resize((40, 14))
-  expect typed_in(render(edit session, edit app)) == "3"
+  var player = Player.new()
+  _ = player.press("1g3")
+  player.resize((80, 10))
+  expect unwrapped(player.press("9\r").text()) == request
+  player.resize((40, 14))
+  expect typed_in(player.screen()) == "3"
 
-  frame = press(edit session, edit app, "00\r")
+  frame = player.press("00\r")
   expect frame.text().contains("300. Grand")
   expect frame.text().contains(sketch.map_rows(graded.all[200].start()).join("\n"))
-  check_readouts(frame, app)
-  check_lists_keys(unwrapped(press(edit session, edit app, "?").text()))
+  check_readouts(frame, player.app)
+  check_lists_keys(unwrapped(player.press("?").text()))
 }
 
 test "while it asks, any key but a digit, Backspace, Enter, Esc and q is dropped" {
-  var app = App.new(), session = ui.Session.new((40, 14))
-  _ = press(edit session, edit app, "5ddddssg2")
-  kept = copy app
+  var player = Player.new((40, 14))
+  _ = player.press("5ddddssg2")
+  kept = copy player.app
   printable = List.filled_by(95, index => "{Char(' ' + u8(index))}")
   for key in printable + ["\t", "\x1b[A", "\x1b[B", "\x1b[C", "\x1b[D", "\x1b[3~", "\x1bs"] {
     if "0123456789qQ".contains(key) { continue }
-    _ = press(edit session, edit app, key)
-    expect app == kept and not session.has_quit()
+    _ = player.press(key)
+    expect player.app == kept and not player.has_quit()
   }
 }
 
@@ -1034,20 +982,20 @@ test "however rides are chosen, each keeps its own positions and scores" (seed: 
     keys.add(random_keys(edit rng, "00112233456789\x7f\r\r\x1bs urhnpg", rng.below(7)) + "\x1b")
   }
 
-  var app = App.new(), session = ui.Session.new((40, 14))
+  var player = Player.new((40, 14))
   var chooser = Chooser {}, trails = Map<Int, Trail>()
   for key in "1{keys}".chars {
-    session.send_keys("{key}")
-    frame = frame_of(edit session, edit app)
+    player.send("{key}")
+    frame = player.frame()
     is_for_ride = chooser.press(key)
     number = chooser.number
     ride = if number <= 7 { rides.named[number - 1] } else { graded.all[number - 100] }
     edit trail = trails.get_or_insert(number, [Stop { game: ride.start() }])
     if is_for_ride { follow(edit trail, key) }
 
-    expect app.game() == latest(trail).game and typed_in(frame.text()) == chooser.typed
-    expect app.score() == latest(trail).moves.count(move => move is not :wait)
-    check_readouts(frame, app)
+    expect player.app.game() == latest(trail).game and typed_in(frame.text()) == chooser.typed
+    expect player.app.score() == latest(trail).moves.count(move => move is not :wait)
+    check_readouts(frame, player.app)
   }
 }
 
@@ -1068,13 +1016,13 @@ fn keys_to_jam(start: Game) -> Text {
 
 test "a jam on each Grand ride is explained in full on a short screen" {
   number = each(300..400)
-  var app = App.new(), session = ui.Session.new((40, 14))
-  session.send_keys("g{number}\r{keys_to_jam(graded.all[number - 100].start())}")
+  var player = Player.new((40, 14))
+  player.send("g{number}\r{keys_to_jam(graded.all[number - 100].start())}")
   for columns in [40, 60, 80] {
-    session.resize((columns, 14))
-    frame = frame_of(edit session, edit app)
+    player.resize((columns, 14))
+    frame = player.frame()
     expect unwrapped(frame.text()).contains("It can't do both.")
-    check_readouts(frame, app)
+    check_readouts(frame, player.app)
   }
 }
 
@@ -1147,13 +1095,13 @@ test "neither u nor Backspace takes back a wait while g asks" {
 }
 
 test "on every ride, one u takes back a whole tune of waits" {
-  var app = App.new(), session = ui.Session.new((40, 14))
-  session.send_keys("1")
+  var player = Player.new((40, 14))
+  player.send("1")
   for ride in rides.all {
     // The last wait is refused, since the tune is over.
-    frame = press(edit session, edit app, "{" ".repeat(ride.tune.size + 1)}u")
-    expect app.game() == ride.start() and waits_taken_back(frame.text()) == ride.tune.size
-    session.send_keys("n")
+    frame = player.press("{" ".repeat(ride.tune.size + 1)}u")
+    expect player.app.game() == ride.start() and waits_taken_back(frame.text()) == ride.tune.size
+    player.send("n")
   }
 }
 
@@ -1165,20 +1113,20 @@ test "a hint counts a run of waits as one press" {
 }
 
 test "among many waits, u and Backspace go back as a plain model does, on any ride" (seed: u64) {
-  var app = App.new(), session = ui.Session.new((40, 14)), rng = random.new(seed)
-  app.board(rng.below(rides.ride_count))
-  var trail: Trail = [Stop { game: app.ride().start() }]
+  var player = Player.new((40, 14)), rng = random.new(seed)
+  player.app.board(rng.below(rides.ride_count))
+  var trail: Trail = [Stop { game: player.app.ride().start() }]
   for key in random_keys(edit rng, "       wasd\rruu\x7f", 80).chars {
     earlier = trail.size
     follow(edit trail, key)
-    session.send_keys("{key}{["", "??", "n up"][rng.below(3)]}")
-    frame = frame_of(edit session, edit app)
-    expect app.game() == latest(trail).game
-    expect app.score() == latest(trail).moves.count(move => move is not :wait)
-    check_readouts(frame, app)
+    player.send("{key}{["", "??", "n up"][rng.below(3)]}")
+    frame = player.frame()
+    expect player.app.game() == latest(trail).game
+    expect player.app.score() == latest(trail).moves.count(move => move is not :wait)
+    check_readouts(frame, player.app)
 
     undone = earlier - trail.size
-    if undone == 1 { expect app.notice() is :nothing }
+    if undone == 1 { expect player.app.notice() is :nothing }
     if undone > 1 { expect waits_taken_back(frame.text()) == undone }
   }
 }
@@ -1186,22 +1134,22 @@ test "among many waits, u and Backspace go back as a plain model does, on any ri
 const quit_question = "Quit and lose every ride's moves and stars? Press y to quit, or n to stay."
 
 test "a stray q in g's question asks first, and so does one with only a star to lose" {
-  var app = App.new(), session = ui.Session.new((80, 24))
-  before = press(edit session, edit app, "1{winning_keys[0]}g23").text()
+  var player = Player.new()
+  before = player.press("1{winning_keys[0]}g23").text()
   for keys in ["q", "qw7"] {
-    shown = unwrapped(press(edit session, edit app, keys).text())
-    expect not session.has_quit() and shown == quit_question
+    shown = unwrapped(player.press(keys).text())
+    expect not player.has_quit() and shown == quit_question
   }
 
-  expect press(edit session, edit app, "n").text() == before
+  expect player.press("n").text() == before
   expect before.contains("1. The Loose Bolt") and typed_in(before) == "23"
 
-  session.send_keys("\x1b")
-  undone = press(edit session, edit app, "u".repeat(8)).text()
+  player.send("\x1b")
+  undone = player.press("u".repeat(8)).text()
   expect undone.contains("14 left") and stars_in(undone) == "★☆☆☆☆☆☆"
-  expect unwrapped(press(edit session, edit app, "Q").text()) == quit_question
-  _ = press(edit session, edit app, "Y")
-  expect session.has_quit()
+  expect unwrapped(player.press("Q").text()) == quit_question
+  _ = player.press("Y")
+  expect player.has_quit()
 }
 
 // Each printable key, and the named ones that any screen listens for.
@@ -1212,13 +1160,13 @@ fn single_keys() -> List<Text> {
 
 // Plays and undoes a little on a few rides, and ends on a ride, the help or g's question. Returns
 // whether a plain model then has a star, or anything to take back.
-fn wander(edit session: ui.Session, edit app: App, edit rng: random.Rng) -> Bool {
+fn wander(edit player: Player, edit rng: random.Rng) -> Bool {
   var trails = Map<Int, Trail>(), has_star = false
   for _ in 0..rng.below(4) {
     index = rng.below(if rng.below(4) == 0 { named_count } else { rides.ride_count })
     var keys = random_keys(edit rng, "wasd \rru\x7f", rng.below(5))
     if index < named_count { keys = "{winning_keys[index]}{"u".repeat(28)}{keys}" }
-    session.send_keys("g{rides.number_of(index)}\r{keys}")
+    player.send("g{rides.number_of(index)}\r{keys}")
 
     edit trail = trails.get_or_insert(index, [Stop { game: rides.all[index].start() }])
     for key in keys.chars {
@@ -1227,19 +1175,19 @@ fn wander(edit session: ui.Session, edit app: App, edit rng: random.Rng) -> Bool
     }
   }
 
-  _ = press(edit session, edit app, ["", "n", "1h", "?", "g23", "g8\r1"][rng.below(6)])
+  _ = player.press(["", "n", "1h", "?", "g23", "g8\r1"][rng.below(6)])
   has_star or trails.any((_, trail) => trail.size > 1)
 }
 
 test "wherever she has played, no single key quits but q, and q only with nothing to lose" (
   seed: u64,
 ) {
-  var app = App.new(), session = ui.Session.new((40, 14)), rng = random.new(seed)
-  has_something = wander(edit session, edit app, edit rng)
+  var player = Player.new((40, 14)), rng = random.new(seed)
+  has_something = wander(edit player, edit rng)
   for key in single_keys() {
-    var tried = copy app, trial = ui.Session.new((40, 14))
-    trial.send_keys(key)
-    _ = frame_of(edit trial, edit tried)
+    var trial = Player { app: player.app, session: ui.Session.new((40, 14)) }
+    trial.send(key)
+    _ = trial.frame()
     expect trial.has_quit() == (key is "q" | "Q" and not has_something)
   }
 }
@@ -1256,51 +1204,51 @@ test "q quits at once with nothing to lose, and asks if any ride has something t
 test "while it asks about quitting, y quits, n and Esc change nothing, and other keys are dropped" (
   seed: u64,
 ) {
-  var app = App.new(), session = ui.Session.new((40, 14)), rng = random.new(seed)
-  if not wander(edit session, edit app, edit rng) { return }
+  var player = Player.new((40, 14)), rng = random.new(seed)
+  if not wander(edit player, edit rng) { return }
 
-  kept = copy app
-  before = render(edit session, edit app)
-  session.send_keys("q")
+  kept = copy player.app
+  before = player.screen()
+  player.send("q")
   for key in single_keys() {
     if key is "y" | "Y" { continue }
-    screen = press(edit session, edit app, key).text()
-    expect not session.has_quit()
+    screen = player.press(key).text()
+    expect not player.has_quit()
     if key is "n" | "N" | "\x1b" {
-      expect screen == before and app == kept
-      session.send_keys("q")
+      expect screen == before and player.app == kept
+      player.send("q")
     } else {
       expect unwrapped(screen) == quit_question
     }
   }
 
-  _ = press(edit session, edit app, "y")
-  expect session.has_quit()
+  _ = player.press("y")
+  expect player.has_quit()
 }
 
 test "a small window keeps the question about quitting, drops y, and quits at q" {
-  var app = App.new(), session = ui.Session.new((80, 24))
-  _ = press(edit session, edit app, "1sq")
-  session.resize((39, 14))
-  expect unwrapped(press(edit session, edit app, "y").text()) == request
+  var player = Player.new()
+  _ = player.press("1sq")
+  player.resize((39, 14))
+  expect unwrapped(player.press("y").text()) == request
   for columns in 40..=82 {
-    session.resize((columns, 14))
-    expect unwrapped(render(edit session, edit app)) == quit_question and not session.has_quit()
+    player.resize((columns, 14))
+    expect player.words() == quit_question and not player.has_quit()
   }
 
-  session.resize((39, 14))
-  _ = press(edit session, edit app, "q")
-  expect session.has_quit()
+  player.resize((39, 14))
+  _ = player.press("q")
+  expect player.has_quit()
 }
 
 test "q asks as soon as the window has grown, even before that's drawn" {
-  var app = App.new(), session = ui.Session.new((80, 24))
-  _ = press(edit session, edit app, "1s")
-  session.resize((39, 14))
-  _ = render(edit session, edit app)
-  session.resize((40, 14))
-  expect unwrapped(press(edit session, edit app, "q").text()) == quit_question
-  expect not session.has_quit()
+  var player = Player.new()
+  _ = player.press("1s")
+  player.resize((39, 14))
+  _ = player.screen()
+  player.resize((40, 14))
+  expect unwrapped(player.press("q").text()) == quit_question
+  expect not player.has_quit()
 }
 
 const gap_that_passes = "She'd land in a gap. Go another way, or press Space to let the rings turn."
@@ -1322,16 +1270,16 @@ test "Space is offered for a gap that passes in time, even for the last beat" {
 }
 
 test "a refusal for a gap offers Space just if doing as it says gets her that step" (seed: u64) {
-  var app = App.new(), session = ui.Session.new((40, 14)), rng = random.new(seed)
-  app.board(rng.below(rides.ride_count))
-  while app.game().beats_left > 0 {
+  var player = Player.new((40, 14)), rng = random.new(seed)
+  player.app.board(rng.below(rides.ride_count))
+  while player.app.game().beats_left > 0 {
     step = random_keys(edit rng, "wassd \r", 1)
-    session.send_keys(step)
-    shown = unwrapped(render(edit session, edit app))
+    player.send(step)
+    shown = player.words()
     if not shown.contains("She'd land in a gap") { continue }
 
     move = move_for(step.char_list()[0]) else panic("it isn't a move")
-    var obeyed = copy app.game(), has_stepped = false
+    var obeyed = copy player.app.game(), has_stepped = false
     while not has_stepped and obeyed.play(:wait) is none { has_stepped = obeyed.play(move) is none }
     expect shown.contains(gap_that_passes) == has_stepped
     expect shown.contains(gap_that_stays) == not has_stepped
@@ -1354,8 +1302,8 @@ test "a loss says how many waits u will take back, if that's two or more" {
 
 test "whatever a message says that u will take back, u takes back just that" (seed: u64) {
   set_time_limit(120s)
-  var app = App.new(), rng = random.new(seed)
-  var session = ui.Session.new((40 + rng.below(43), 14))
+  var rng = random.new(seed)
+  var player = Player.new((40 + rng.below(43), 14))
 
   // Part of a win can gather every plume, and so lead to the other kinds of loss.
   index = each(0..named_count)
@@ -1364,18 +1312,18 @@ test "whatever a message says that u will take back, u takes back just that" (se
   keys.add(random_keys(edit rng, " wasd", 3) + " ".repeat(route.size))
   keys.add(random_keys(edit rng, "   wasdru\x7f\x7f", 20))
 
-  app.board(index)
-  var trail: Trail = [Stop { game: app.ride().start() }]
+  player.app.board(index)
+  var trail: Trail = [Stop { game: player.app.ride().start() }]
   for key in keys.chars {
     follow(edit trail, key)
-    session.send_keys("{key}")
-    shown = unwrapped(render(edit session, edit app))
-    expect app.game() == latest(trail).game
+    player.send("{key}")
+    shown = player.words()
+    expect player.app.game() == latest(trail).game
 
     var undone = copy trail
     follow(edit undone, 'u')
     count = trail.size - undone.size
-    if app.game().outcome() is :lost {
+    if player.app.game().outcome() is :lost {
       promise = if count == 1 { "a move" } else { "{count} waits, Backspace for one" }
       expect shown.contains("Press u to take back {promise}, or r to ride again.")
     } else if shown.contains("Press u") {
@@ -1396,18 +1344,18 @@ test "taking back waits says what her lever does, and nothing more if she isn't 
 }
 
 test "any undo that leaves her on a lever says what it does, at any width" (seed: u64) {
-  var app = App.new(), rng = random.new(seed)
-  var session = ui.Session.new((40 + rng.below(43), 14))
+  var rng = random.new(seed)
+  var player = Player.new((40 + rng.below(43), 14))
 
   // On a ride with levers, this follows a win to just before one of its pulls.
   index = each(2..named_count)
   legs = winning_keys[index].split('\r').list()
-  session.send_keys("{index + 1}{legs[..1 + rng.below(legs.size - 1)].join("\r")}")
+  player.send("{index + 1}{legs[..1 + rng.below(legs.size - 1)].join("\r")}")
   for _ in 0..6 {
-    session.send_keys(random_keys(edit rng, "\r\rwasdr", rng.below(2)) + " ".repeat(rng.below(5)))
-    session.send_keys(random_keys(edit rng, "uu\x7f", 1))
-    shown = unwrapped(render(edit session, edit app))
-    position = app.game()
+    player.send(random_keys(edit rng, "\r\rwasdr", rng.below(2)) + " ".repeat(rng.below(5)))
+    player.send(random_keys(edit rng, "uu\x7f", 1))
+    shown = player.words()
+    position = player.app.game()
     :lever(at) = position.carousel.tile_at(position.ostrich) else continue
     if position.beats_left == 0 { continue }
 
@@ -1423,34 +1371,34 @@ test "an arrow that arrives in parts does no more than Esc, wherever and however
   earlier_keys = each("1sd", "1sd\x1b", "1sd\x1b[", "1sd?", "1sdg2", "1sdq")
   arrow = "\x1b{each("|[", "[|", "|[|", "|O", "O|", "|O|")}{each("A", "B", "C", "D")}"
   paused_size = each((40, 14), (39, 14))
-  var app = App.new(), session = ui.Session.new((40, 14))
-  _ = press(edit session, edit app, earlier_keys)
+  var player = Player.new((40, 14))
+  _ = player.press(earlier_keys)
   parts = arrow.split('|').list()
   for index, part in parts {
-    session.resize(if index < parts.size - 1 { paused_size } else { (40, 14) })
-    _ = press(edit session, edit app, part)
+    player.resize(if index < parts.size - 1 { paused_size } else { (40, 14) })
+    _ = player.press(part)
 
     // A turn of the mouse's wheel, a change of focus and a terminal's reply aren't keys.
-    session.send_keys("\x1b[<64;5;5M\x1b[I\x1b[?62c")
-    session.advance(1h)
+    player.send("\x1b[<64;5;5M\x1b[I\x1b[?62c")
+    player.advance(1h)
   }
 
   is_escape = parts[0] == "\x1b" and paused_size.0 == 40
-  expect (app, session.has_quit())
+  expect (player.app, player.has_quit())
     == effect_of(if is_escape { "\x1b" } else { "" }, earlier_keys, (40, 14))
 }
 
 test "a capital steps unless the two keys before it began an arrow" (seed: u64) {
   set_time_limit(120s)
-  var app = App.new(), session = ui.Session.new((40, 14)), rng = random.new(seed)
-  app.board(0)
-  var trail: Trail = [Stop { game: app.ride().start() }], typed = ""
+  var player = Player.new((40, 14)), rng = random.new(seed)
+  player.app.board(0)
+  var trail: Trail = [Stop { game: player.app.ride().start() }], typed = ""
   for key in random_keys(edit rng, "\x1b\x1b\x1b\x1b[[OOoABCDWSadR", 200).chars {
     is_arrow = key is 'A'..='D' and (typed.ends_with("\x1b[") or typed.ends_with("\x1bO"))
     if not is_arrow { follow(edit trail, key.lower_ascii()) }
     typed.push_char(key)
-    session.send_keys("{key}")
-    _ = frame_of(edit session, edit app)
-    expect app.game() == latest(trail).game
+    player.send("{key}")
+    _ = player.frame()
+    expect player.app.game() == latest(trail).game
   }
 }
