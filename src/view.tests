@@ -4,6 +4,12 @@ import ./game { Game, Move }
 import ./graded
 import ./hint
 import ./sketch
+import ./view_tests/chooser { Chooser }
+import ./view_tests/readouts {
+  check_follows_trail, check_help_lists_keys, check_readouts, ring_after, stars_in, typed_in,
+  waits_taken_back,
+}
+import ./view_tests/trail { Trail, move_for }
 import ./view_tests/player {
   NamedIndex, Player, check_shows, random_keys, screen_after, unwrapped, winning_keys, words_after,
 }
@@ -250,39 +256,6 @@ test "the gold appears when the horses are reversed, and falls in a gap if that'
   expect late.contains("6 · ·   ◇ ◇ ║ · · · ·       ║ · · +1\n{horses}")
 }
 
-// The beats, the plumes, each ring's amount, each lever and the message are all there, and whole.
-fn check_readouts(frame: Frame, app: App) {
-  screen = frame.text()
-  shown = unwrapped(screen)
-  position = app.game()
-  expect shown.contains(" {position.beats_left} left")
-    and shown.contains(unwrapped(words.message(app)))
-
-  plumes = app.ride()
-    .start().missing
-    .map(plume => if position.missing.has(plume) { "○" } else { "§" })
-    .join(" ")
-  expect shown.contains("Plumes {plumes} ") or shown.contains("{app.ride().name} {plumes} ")
-
-  expect shown.ends_with("? help q quit") and not screen.contains("…")
-
-  for index, lever in position.gearbox.levers {
-    name = "{Char('A' + u8(index))} {if lever.is_engaged { "●" } else { "○" }}"
-    detail = "{if lever.is_engaged { "on" } else { "off" }} {words.gear_text(lever.gear)}"
-    var blame = ""
-    if app.notice() is :refused(:jammed(clash)) {
-      for demand in [clash.first, clash.second] {
-        if demand.lever == index { blame = " ✗ {words.signed(demand.amount)}" }
-      }
-    }
-
-    expect shown.contains("{name}{blame}") or shown.contains("{name} {detail}{blame}")
-    if frame.rows >= 18 { expect shown.contains("{name} {detail}{blame}") }
-  }
-
-  expect shown.count("✗") == if app.notice() is :refused(:jammed(_)) { 2 } else { 0 }
-}
-
 test "a jam is explained in full at 40 by 14" {
   expect screen_after("5aaaaaa s\r", (40, 14)).trim_end() == """
     Crossed Teeth ○ ○ ○          12 left
@@ -350,25 +323,12 @@ test "a wide screen names every key" {
     .contains("arrows step  space wait  enter pull  u undo  h hint  1-7 ride  ? help  q quit")
 }
 
-fn check_lists_keys(shown: Str) {
-  rows: List<Text> = [
-    "↑ ↓ w s step inward or outward",
-    "← → a d step back or forward",
-    "space enter wait a beat, pull a lever",
-    "u undo (all waits in a row)",
-    "backspace undo (one wait at a time)",
-    "n p g 1-7 next, previous, pick ride",
-    "r h ? q restart, hint, help, quit",
-  ]
-  for row in rows { expect shown.contains(row) }
-}
-
 test "the poster keeps its rules and its keys at any size from 40 by 14 up" {
   for columns in 40..=100 {
     for rows in 14..=26 {
       shown = words_after("?", (columns, rows))
       expect not shown.contains("…") and shown.contains("Levers")
-      check_lists_keys(shown)
+      check_help_lists_keys(shown)
       expect shown.contains("help, quit") and shown.contains("Press space to ride.")
     }
   }
@@ -518,13 +478,6 @@ test "each named key works in each form that terminals send it in" {
   expect screen_after("sd{sent}") != screen_after("sd")
 }
 
-// The number of the ring that the map shows her on, on an 80 by 24 screen.
-fn ring_after(keys: Str) -> Int {
-  var player = Player.new()
-  map = sketch.cut_out(player.press(keys), (44, 4), (36, 7))
-  1 + (map.find_where(row => row.contains("@")) else panic("she isn't on the map"))
-}
-
 test "u takes back a restart, and a second r adds nothing to take back" {
   check_shows("1sss", ["Plumes § ○", "11 left"])
   check_shows("1sssr", ["Plumes ○ ○", "14 left", "Back to the start. Press u to undo that."])
@@ -600,38 +553,6 @@ test "one ride's glide and confetti aren't drawn on another" {
   expect player.screen() == screen_after(keys) and player.session.next_timeout() is none
 }
 
-// A plain model of a ride: each position that undo can go back to, and last the one on screen.
-type Trail = List<Stop>
-
-// A position, and the moves that led to it from the ride's start.
-data Stop { game: Game, moves: List<Move> = [] }
-
-table move_for(key: Char) -> Move? {
-  'w'  => :step(:inward)
-  's'  => :step(:outward)
-  'a'  => :step(:backward)
-  'd'  => :step(:forward)
-  ' '  => :wait
-  '\r' => :pull
-  else => none
-}
-
-fn latest(trail: Trail) -> Stop { trail[trail.size - 1] }
-
-fn follow(edit trail: Trail, key: Char) {
-  var position = latest(trail).game
-  if move_for(key) is some(move) and position.play(move) is none {
-    trail.push(Stop { game: position, moves: latest(trail).moves + [move] })
-  }
-
-  if key == 'r' and latest(trail) != trail[0] { trail.push(trail[0]) }
-  if key == 'u' and latest(trail).moves.last() is some(:wait) {
-    while latest(trail).moves.last() is some(:wait) { _ = trail.pop() }
-  } else if key is 'u' | '\x7f' and trail.size > 1 {
-    _ = trail.pop()
-  }
-}
-
 test "whatever is pressed, each ride keeps every position that u hasn't taken back" (
   first: NamedIndex,
   seed: u64,
@@ -644,15 +565,14 @@ test "whatever is pressed, each ride keeps every position that u hasn't taken ba
   undos = "u".repeat(typed.size)
 
   var player = Player.new((40, 14))
-  var trails: List<Trail> = rides.named.map(ride => [Stop { game: ride.start() }]), shown = 0
+  var trails = rides.named.map(ride => Trail.new(ride)), shown = 0
   for key in "{first + 1}{typed}{second + 1}{undos}{first + 1}{undos}".chars {
     player.send("{key}")
     frame = player.frame()
     if key.to_digit(10) is some(number) { shown = number - 1 }
-    follow(edit trails[shown], key)
-    expect player.app.ride_index == shown and player.app.game() == latest(trails[shown]).game
-    expect player.app.score() == latest(trails[shown]).moves.count(move => move is not :wait)
-    check_readouts(frame, player.app)
+    trails[shown].follow(key)
+    expect player.app.ride_index == shown
+    check_follows_trail(frame, player.app, trails[shown])
   }
 }
 
@@ -846,21 +766,10 @@ test "following the hints wins a new ride at par, and lights its star and no oth
   expect stars_in(player.press("1").text()) == "☆☆☆☆☆☆☆"
 }
 
-// The last word of the title's row.
-fn stars_in(screen: Str) -> Text { screen.lines()[0].words().last() else panic("{screen}") }
-
 test "a new ride keeps its own position, moves and message" {
   keys = "7n" + each(" ", " h", " r", "\r")
   expect screen_after(keys + each("n p", "p n", "1s7n")) == screen_after(keys)
   expect screen_after("{keys}n pu") == screen_after("{keys}u")
-}
-
-const prompt = "Ride (1-7 or 100-399):"
-
-// What follows the question on its row, or none if it isn't being asked.
-fn typed_in(screen: Str) -> Text? {
-  rest = try screen.cut_text(prompt).1
-  rest.cut('\n').0.trim()
 }
 
 test "g takes three digits, drops other keys, and shows that ride as it was left" {
@@ -918,7 +827,7 @@ test "a small window keeps the question, and drops its keys" {
   expect frame.text().contains("300. Grand")
   expect frame.text().contains(sketch.map_rows(graded.all[200].start()).join("\n"))
   check_readouts(frame, player.app)
-  check_lists_keys(unwrapped(player.press("?").text()))
+  check_help_lists_keys(unwrapped(player.press("?").text()))
 }
 
 test "while it asks, any key but a digit, Backspace, Enter, Esc and q is dropped" {
@@ -931,46 +840,6 @@ test "while it asks, any key but a digit, Backspace, Enter, Esc and q is dropped
     _ = player.press(key)
     expect player.app == kept and not player.has_quit()
   }
-}
-
-// A plain model of choosing: the number of the ride on screen, and the digits typed if g is asking.
-data Chooser { number: Int = 1, typed: Text? = none }
-
-// Returns whether the key goes on to the ride.
-fn Chooser.press(edit self, key: Char) -> Bool {
-  typed = @typed else {
-    match key {
-      '1'..='7' => @number = Int(key) - Int('0')
-      'n' => @number = match @number {
-        7 => 100
-        399 => 1
-        else => @number + 1
-      }
-      'p' => @number = match @number {
-        100 => 7
-        1 => 399
-        else => @number - 1
-      }
-      'g' => @typed = ""
-      else => return true
-    }
-
-    return false
-  }
-
-  match key {
-    '0'..='9' => @typed = "{typed}{key}".first_bytes(3)
-    '\x7f' => @typed = typed.first_bytes(max(typed.size - 1, 0))
-    '\x1b' => @typed = none
-    '\r' => match typed.to_int() {
-      some(number) if number is 1..=7 | 100..=399 => self = Chooser { number }
-      some(_) => @typed = ""
-      none => @typed = none
-    }
-    else => {}
-  }
-
-  false
 }
 
 test "however rides are chosen, each keeps its own positions and scores" (seed: u64) {
@@ -990,12 +859,11 @@ test "however rides are chosen, each keeps its own positions and scores" (seed: 
     is_for_ride = chooser.press(key)
     number = chooser.number
     ride = if number <= 7 { rides.named[number - 1] } else { graded.all[number - 100] }
-    edit trail = trails.get_or_insert(number, [Stop { game: ride.start() }])
-    if is_for_ride { follow(edit trail, key) }
+    edit trail = trails.get_or_insert(number, Trail.new(ride))
+    if is_for_ride { trail.follow(key) }
 
-    expect player.app.game() == latest(trail).game and typed_in(frame.text()) == chooser.typed
-    expect player.app.score() == latest(trail).moves.count(move => move is not :wait)
-    check_readouts(frame, player.app)
+    expect typed_in(frame.text()) == chooser.typed
+    check_follows_trail(frame, player.app, trail)
   }
 }
 
@@ -1030,11 +898,6 @@ test "a jam on each Grand ride is explained in full on a short screen" {
 fn check_undone(keys: Str, beats: Int, waits: Int? = none) {
   shown = words_after(keys)
   expect shown.contains(" {beats} left") and waits_taken_back(shown) == waits
-}
-
-fn waits_taken_back(shown: Str) -> Int? {
-  rest = try shown.cut_text("Took back ").1
-  rest.cut_text(" waits.").0.to_int() else panic("{shown}")
 }
 
 test "u takes back a run of waits, and the ride keeps the message that says so" {
@@ -1115,17 +978,15 @@ test "a hint counts a run of waits as one press" {
 test "among many waits, u and Backspace go back as a plain model does, on any ride" (seed: u64) {
   var player = Player.new((40, 14)), rng = random.new(seed)
   player.app.board(rng.below(rides.ride_count))
-  var trail: Trail = [Stop { game: player.app.ride().start() }]
+  var trail = Trail.new(player.app.ride())
   for key in random_keys(edit rng, "       wasd\rruu\x7f", 80).chars {
-    earlier = trail.size
-    follow(edit trail, key)
+    earlier = trail.stops.size
+    trail.follow(key)
     player.send("{key}{["", "??", "n up"][rng.below(3)]}")
     frame = player.frame()
-    expect player.app.game() == latest(trail).game
-    expect player.app.score() == latest(trail).moves.count(move => move is not :wait)
-    check_readouts(frame, player.app)
+    check_follows_trail(frame, player.app, trail)
 
-    undone = earlier - trail.size
+    undone = earlier - trail.stops.size
     if undone == 1 { expect player.app.notice() is :nothing }
     if undone > 1 { expect waits_taken_back(frame.text()) == undone }
   }
@@ -1168,15 +1029,15 @@ fn wander(edit player: Player, edit rng: random.Rng) -> Bool {
     if index < named_count { keys = "{winning_keys[index]}{"u".repeat(28)}{keys}" }
     player.send("g{rides.number_of(index)}\r{keys}")
 
-    edit trail = trails.get_or_insert(index, [Stop { game: rides.all[index].start() }])
+    edit trail = trails.get_or_insert(index, Trail.new(rides.all[index]))
     for key in keys.chars {
-      follow(edit trail, key)
-      if latest(trail).game.outcome() is :won { has_star = true }
+      trail.follow(key)
+      if trail.latest().game.outcome() is :won { has_star = true }
     }
   }
 
   _ = player.press(["", "n", "1h", "?", "g23", "g8\r1"][rng.below(6)])
-  has_star or trails.any((_, trail) => trail.size > 1)
+  has_star or trails.any((_, trail) => trail.stops.size > 1)
 }
 
 test "wherever she has played, no single key quits but q, and q only with nothing to lose" (
@@ -1313,22 +1174,22 @@ test "whatever a message says that u will take back, u takes back just that" (se
   keys.add(random_keys(edit rng, "   wasdru\x7f\x7f", 20))
 
   player.app.board(index)
-  var trail: Trail = [Stop { game: player.app.ride().start() }]
+  var trail = Trail.new(player.app.ride())
   for key in keys.chars {
-    follow(edit trail, key)
+    trail.follow(key)
     player.send("{key}")
     shown = player.words()
-    expect player.app.game() == latest(trail).game
+    expect player.app.game() == trail.latest().game
 
     var undone = copy trail
-    follow(edit undone, 'u')
-    count = trail.size - undone.size
+    undone.follow('u')
+    count = trail.stops.size - undone.stops.size
     if player.app.game().outcome() is :lost {
       promise = if count == 1 { "a move" } else { "{count} waits, Backspace for one" }
       expect shown.contains("Press u to take back {promise}, or r to ride again.")
     } else if shown.contains("Press u") {
       expect shown.contains("Back to the start. Press u to undo that.")
-      expect count == 1 and latest(trail).moves.is_empty()
+      expect count == 1 and trail.latest().moves.is_empty()
     }
   }
 }
@@ -1392,13 +1253,13 @@ test "a capital steps unless the two keys before it began an arrow" (seed: u64) 
   set_time_limit(120s)
   var player = Player.new((40, 14)), rng = random.new(seed)
   player.app.board(0)
-  var trail: Trail = [Stop { game: player.app.ride().start() }], typed = ""
+  var trail = Trail.new(player.app.ride()), typed = ""
   for key in random_keys(edit rng, "\x1b\x1b\x1b\x1b[[OOoABCDWSadR", 200).chars {
     is_arrow = key is 'A'..='D' and (typed.ends_with("\x1b[") or typed.ends_with("\x1bO"))
-    if not is_arrow { follow(edit trail, key.lower_ascii()) }
+    if not is_arrow { trail.follow(key.lower_ascii()) }
     typed.push_char(key)
     player.send("{key}")
     _ = player.frame()
-    expect player.app.game() == latest(trail).game
+    expect player.app.game() == trail.latest().game
   }
 }
