@@ -71,7 +71,7 @@ test "it says so if there's no terminal" {
   expect main() == 1 and Log.lines.any(line => line.contains("can't use the terminal"))
 }
 
-test "q and Ctrl-C quit while it asks for a ride" {
+test "q and Ctrl-C quit while g asks for a ride" {
   run_as_written()
   (key, status) = each(("q", 0), ("Q", 0), ("\x03", 130))
   Stdin.after(1s, "g2")

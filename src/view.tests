@@ -11,7 +11,8 @@ import ./view_tests/readouts {
 }
 import ./view_tests/trail { Trail, move_for }
 import ./view_tests/player {
-  NamedIndex, Player, check_shows, random_keys, screen_after, unwrapped, winning_keys, words_after,
+  NamedIndex, Player, check_shows, part_of_a_win, random_keys, screen_after, single_keys, unwrapped,
+  winning_keys, words_after,
 }
 
 test "the first ride is unrolled around the ostrich" {
@@ -107,7 +108,8 @@ test "the rings glide from where they were, and settle within half a second" {
   expect player.screen().contains(new_ring) and player.session.next_timeout() is none
 }
 
-const named_keys: List<(Text, Text)> = [
+// How a hint names each key, and what a terminal sends for it.
+const keys_in_hints: List<(Text, Text)> = [
   ("(↑)", "\x1b[A"),
   ("(↓)", "\x1b[B"),
   ("(→)", "\x1b[C"),
@@ -116,15 +118,11 @@ const named_keys: List<(Text, Text)> = [
   ("(Enter)", "\r"),
 ]
 
-test "a player who only presses the keys that the hints name wins" {
-  var keys = "5"
-  for _ in 0..20 {
-    screen = words_after("{keys}h")
-    (_, key) = named_keys.first_where(((name, _)) => screen.contains(name)) else panic("{screen}")
-    keys.add(key)
-  }
-
-  expect words_after("{keys}h").contains("the ostrich overtakes!")
+test "a player who only presses the keys that the hints name wins, and then h says no more" {
+  var player = Player.new()
+  _ = player.press("5")
+  expect follow_hints(edit player).contains("the ostrich overtakes!")
+  expect unwrapped(player.press("h").text()).contains("the ostrich overtakes!")
 }
 
 test "a hint says how far to go back when the ride is lost" {
@@ -139,12 +137,10 @@ test "? brings the poster back, and no move is made behind it" {
 }
 
 // A hint is left to the other tests, since on the last ride it takes too long to ask for many.
-test "any keys can be drawn at any size" (choices: List<u8>, columns: u8, rows: u8) {
-  keys = "wasdsd  \rur?1234567npg09"
-  var player = Player.new((columns / 2, rows / 6))
-  for choice in choices.first_items(30) {
-    at = choice % keys.size
-    player.send(keys[at..at + 1])
+test "any keys can be drawn at any size" (seed: u64, columns: u8, rows: u8) {
+  var player = Player.new((columns / 2, rows / 6)), rng = random.new(seed)
+  for key in random_keys(edit rng, "wasdsd  \rur?1234567npg09", 30).chars {
+    player.send("{key}")
     player.advance(30ms)
     frame = player.frame(is_shaded: true)
     if columns / 2 >= 40 and rows / 6 >= 14 and not player.app.is_poster_up {
@@ -216,17 +212,11 @@ test "the map and the wheel show the game after each move of a win" {
 }
 
 // Random keys seldom reach a lever, so these first go part of the way to a win.
-test "the map and the wheel show the game wherever she strays" (
-  index: NamedIndex,
-  followed: u8,
-  choices: [u8; 6],
-) {
-  var player = Player.new()
-  route = winning_keys[index]
-  player.send("{index + 1}{route[..followed % route.size]}")
-  keys = "wasd \ru".char_list()
-  for choice in choices {
-    frame = player.press("{keys[choice % keys.size]}")
+test "the map and the wheel show the game wherever she strays" (index: NamedIndex, seed: u64) {
+  var player = Player.new(), rng = random.new(seed)
+  player.send("{index + 1}{part_of_a_win(edit rng, index)}")
+  for key in random_keys(edit rng, "wasd \ru", 6).chars {
+    frame = player.press("{key}")
     check_pictures(frame, player.app.game())
   }
 }
@@ -318,7 +308,7 @@ test "nothing that she plays by is lost at any size from 40 by 14 up" {
   }
 }
 
-test "a wide screen names every key" {
+test "at 80 columns the last row has room for the hint and ride keys too" {
   expect screen_after("")
     .contains("arrows step  space wait  enter pull  u undo  h hint  1-7 ride  ? help  q quit")
 }
@@ -383,16 +373,17 @@ test "advice about a lever isn't repeated once the lever has moved" {
 // Each ride's advice is written for the gears that it starts with.
 test "while plumes are missing, the advice is given just if the gears are as they started" (
   index: NamedIndex,
-  choices: [u8; 6],
+  seed: u64,
 ) {
   set_time_limit(120s)
+  var rng = random.new(seed)
   ride = rides.named[index]
-  strays = choices.map(choice => "wasd \ru".char_list()[choice % 7])
+  strays = random_keys(edit rng, "wasd \ru", 6)
   route = winning_keys[index]
   for followed in 0..route.size {
     var player = Player.new((40, 14))
     player.send("{index + 1}{route[..followed]}")
-    for key in strays {
+    for key in strays.chars {
       player.send("{key}")
       shown = player.words()
       position = player.app.game()
@@ -445,14 +436,13 @@ fn check_hinted_undos(frame: Frame, edit player: Player) {
 
 test "wherever she strays, the presses that a hint asks for go back just far enough to win" (
   index: NamedIndex,
-  followed: u8,
-  choices: [u8; 8],
+  seed: u64,
 ) {
   set_time_limit(120s)
-  var player = Player.new((40, 14))
-  route = winning_keys[index]
-  strays = choices.map(choice => "{"wasd \r".char_list()[choice % 6]}").join("")
-  frame = player.press("{index + 1}{route[..followed % route.size]}{strays}h")
+  var player = Player.new((40, 14)), rng = random.new(seed)
+  followed = part_of_a_win(edit rng, index)
+  strays = random_keys(edit rng, "wasd \r", 8)
+  frame = player.press("{index + 1}{followed}{strays}h")
   check_hinted_undos(frame, edit player)
 }
 
@@ -460,7 +450,7 @@ test "Backspace takes back a move on a terminal that sends it as Ctrl-H" {
   expect screen_after("sd\x08") == screen_after("s")
 }
 
-test "each named key works in each form that terminals send it in" {
+test "the arrows, Enter and Backspace work in each form that terminals send them in" {
   (sent, plain) = each(
     ("\x1b[A", "w"),
     ("\x1bOA", "w"),
@@ -586,15 +576,15 @@ test "a hint's count is exact after restarts, undos and a visit to another ride"
   check_hinted_undos(frame, edit player)
 }
 
-const request = "Make the window at least 40 by 14, or press q to quit."
+const request_for_room = "Make the window at least 40 by 14, or press q to quit."
 
 test "a small window asks to be larger, drops keys, and then gives the ride back" {
   var player = Player.new()
   _ = player.press("1sss")
   for size in [(80, 10), (39, 14), (40, 13)] {
     player.resize(size)
-    expect player.words() == request
-    expect unwrapped(player.press("ur2 ?").text()) == request
+    expect player.words() == request_for_room
+    expect unwrapped(player.press("ur2 ?").text()) == request_for_room
   }
 
   player.resize((40, 14))
@@ -606,7 +596,7 @@ test "a small window asks to be larger, drops keys, and then gives the ride back
 test "at every size under 40 by 14, the screen has as much of the request as fits, and no more" {
   var player = Player.new()
   _ = player.press(each("", "1s"))
-  letters = request.replace(" ", "")
+  letters = request_for_room.replace(" ", "")
   for columns in 0..=82 {
     for rows in 0..=26 {
       if columns >= 40 and rows >= 14 { continue }
@@ -703,7 +693,7 @@ fn follow_hints(edit player: Player) -> Text {
   for _ in 0..player.app.game().beats_left {
     player.send("h")
     shown = player.words()
-    (_, key) = named_keys.first_where(((name, _)) => shown.contains(name)) else panic("{shown}")
+    (_, key) = keys_in_hints.first_where(((name, _)) => shown.contains(name)) else panic("{shown}")
     player.send(key)
   }
 
@@ -731,7 +721,7 @@ test "100 follows 7, and 1 follows 399" {
   expect screen_after("7np1p?N") == screen_after("1")
 }
 
-test "n goes through every new ride, with its number and its par, and p goes back" {
+test "n goes through every graded ride, with its number and its par, and p goes back" {
   set_time_limit(120s)
   var player = Player.new(each((40, 14), (80, 14), (80, 24)))
   var screens = List<Text>()
@@ -750,7 +740,7 @@ test "n goes through every new ride, with its number and its par, and p goes bac
   for screen in reverse screens[..300] { expect player.press("p").text() == screen }
 }
 
-test "following the hints wins a new ride at par, and lights its star and no other" {
+test "following the hints wins a graded ride at par, and lights its star and no other" {
   number = each(100, 199, 200, 299, 300, 399)
   var player = Player.new()
   start = player.press("g{number}\r").text()
@@ -766,7 +756,7 @@ test "following the hints wins a new ride at par, and lights its star and no oth
   expect stars_in(player.press("1").text()) == "☆☆☆☆☆☆☆"
 }
 
-test "a new ride keeps its own position, moves and message" {
+test "a graded ride keeps its own position, moves and message" {
   keys = "7n" + each(" ", " h", " r", "\r")
   expect screen_after(keys + each("n p", "p n", "1s7n")) == screen_after(keys)
   expect screen_after("{keys}n pu") == screen_after("{keys}u")
@@ -805,7 +795,7 @@ test "a number that's no ride is refused, and the question is asked afresh" {
   expect player.press("g003\r").text() == screen_after("3")
 }
 
-test "Backspace takes back no move while it asks, and does again once the question is gone" {
+test "Backspace takes back no move while g asks, and does again once the question is gone" {
   expect screen_after("1sdg2\x7f\x7f\r") == screen_after("1sd")
   expect screen_after("1sdg\r\x7f") == screen_after("1s")
 }
@@ -815,11 +805,11 @@ test "g closes the help, and canceling doesn't bring it back" {
     and screen_after("1s?g\r") == screen_after("1s")
 }
 
-test "a small window keeps the question, and drops its keys" {
+test "a small window keeps g's question, and drops its keys" {
   var player = Player.new()
   _ = player.press("1g3")
   player.resize((80, 10))
-  expect unwrapped(player.press("9\r").text()) == request
+  expect unwrapped(player.press("9\r").text()) == request_for_room
   player.resize((40, 14))
   expect typed_in(player.screen()) == "3"
 
@@ -830,13 +820,12 @@ test "a small window keeps the question, and drops its keys" {
   check_help_lists_keys(unwrapped(player.press("?").text()))
 }
 
-test "while it asks, any key but a digit, Backspace, Enter, Esc and q is dropped" {
+test "while g asks, any key but a digit, Backspace, Enter, Esc and q is dropped" {
   var player = Player.new((40, 14))
   _ = player.press("5ddddssg2")
   kept = copy player.app
-  printable = List.filled_by(95, index => "{Char(' ' + u8(index))}")
-  for key in printable + ["\t", "\x1b[A", "\x1b[B", "\x1b[C", "\x1b[D", "\x1b[3~", "\x1bs"] {
-    if "0123456789qQ".contains(key) { continue }
+  for key in single_keys() + ["\x1b[3~", "\x1bs"] {
+    if "0123456789qQ\x7f\x08\r\x1b".contains(key) { continue }
     _ = player.press(key)
     expect player.app == kept and not player.has_quit()
   }
@@ -1013,12 +1002,6 @@ test "a stray q in g's question asks first, and so does one with only a star to 
   expect player.has_quit()
 }
 
-// Each printable key, and the named ones that any screen listens for.
-fn single_keys() -> List<Text> {
-  List.filled_by(95, index => "{Char(' ' + u8(index))}")
-    + ["\r", "\t", "\x1b", "\x7f", "\x08", "\x1b[A", "\x1b[B", "\x1b[C", "\x1b[D"]
-}
-
 // Plays and undoes a little on a few rides, and ends on a ride, the help or g's question. Returns
 // whether a plain model then has a star, or anything to take back.
 fn wander(edit player: Player, edit rng: random.Rng) -> Bool {
@@ -1062,9 +1045,7 @@ test "q quits at once with nothing to lose, and asks if any ride has something t
   expect words_after("1{"sr".repeat(100)}{"u".repeat(100)}q") == quit_question
 }
 
-test "while it asks about quitting, y quits, n and Esc change nothing, and other keys are dropped" (
-  seed: u64,
-) {
+test "while q asks, y quits, n and Esc change nothing, and other keys are dropped" (seed: u64) {
   var player = Player.new((40, 14)), rng = random.new(seed)
   if not wander(edit player, edit rng) { return }
 
@@ -1087,11 +1068,11 @@ test "while it asks about quitting, y quits, n and Esc change nothing, and other
   expect player.has_quit()
 }
 
-test "a small window keeps the question about quitting, drops y, and quits at q" {
+test "a small window keeps q's question, drops y, and quits at q" {
   var player = Player.new()
   _ = player.press("1sq")
   player.resize((39, 14))
-  expect unwrapped(player.press("y").text()) == request
+  expect unwrapped(player.press("y").text()) == request_for_room
   for columns in 40..=82 {
     player.resize((columns, 14))
     expect player.words() == quit_question and not player.has_quit()

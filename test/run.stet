@@ -82,7 +82,7 @@ fn expect_within_a_second(terminal: net.Conn, edit screen: tui.Pane, keys: Str, 
 }
 
 // The first hint of a ride is its longest.
-fn visit_new_rides(terminal: net.Conn, edit screen: tui.Pane) {
+fn visit_graded_rides(terminal: net.Conn, edit screen: tui.Pane) {
   for number in reverse 100..400 {
     expect_within_a_second(terminal, edit screen, "g{number}\r", "{number}. G")
     wait_for(terminal, edit screen, "Waiting is free.")
@@ -98,7 +98,7 @@ fn main() {
   run("{program} --ride 237", "q", (terminal, edit screen) => {
     expect_within_a_second(terminal, edit screen, "", "q quit")
     started_on = screen.frame(0).text()
-    visit_new_rides(terminal, edit screen)
+    visit_graded_rides(terminal, edit screen)
   })
 
   // Another run, which opens other rides first, shows the same ride 237.

@@ -77,3 +77,15 @@ pub fn random_keys(edit rng: random.Rng, keys: Str, count: Size) -> Text {
   choices = keys.char_list()
   List.filled_by(count, _ => "{choices[rng.below(choices.size)]}").join("")
 }
+
+// The first moves of a win, which may be none of them, but never all.
+pub fn part_of_a_win(edit rng: random.Rng, index: NamedIndex) -> Text {
+  route = winning_keys[index]
+  route[..rng.below(route.size)]
+}
+
+// Each printable key, and the others that any screen listens for.
+pub fn single_keys() -> List<Text> {
+  List.filled_by(95, index => "{Char(' ' + u8(index))}")
+    + ["\r", "\t", "\x1b", "\x7f", "\x08", "\x1b[A", "\x1b[B", "\x1b[C", "\x1b[D"]
+}
