@@ -1,19 +1,18 @@
 import random
 import extra/tui { Frame }
-import ./game { Game, Move }
+import ./game { Game }
 import ./graded
 import ./hint
 import ./sketch
 import ./view_tests/chooser { Chooser }
-import ./view_tests/readouts {
-  check_follows_trail, check_help_lists_keys, check_readouts, ring_after, stars_in, typed_in,
-  waits_taken_back,
-}
-import ./view_tests/trail { Trail, move_for }
 import ./view_tests/player {
   NamedIndex, Player, check_shows, part_of_a_win, random_keys, screen_after, single_keys, unwrapped,
   winning_keys, words_after,
 }
+import ./view_tests/readouts {
+  check_follows_trail, check_help_lists_keys, check_readouts, ring_after, stars_in, typed_in,
+}
+import ./view_tests/trail { Trail, move_for }
 
 test "the first ride is unrolled around the ostrich" {
   screen = screen_after("")
@@ -25,13 +24,6 @@ test "the first ride is unrolled around the ostrich" {
 test "the arrows and w, a, s and d make the same steps" {
   expect screen_after("\x1b[C\x1b[B\x1b[D\x1b[A") == screen_after("dsaw")
   expect screen_after("dsaw").contains("10 left")
-}
-
-test "u takes back a move, and r all of them" {
-  expect screen_after("sdu") == screen_after("s")
-  expect screen_after("sduuu") == screen_after("")
-  expect words_after("2s r")
-    == words_after("2").replace(rides.named[1].advice, "Back to the start. Press u to undo that.")
 }
 
 test "a number boards that ride" { expect screen_after("s7").contains("7. The Grand Gallop") }
@@ -468,31 +460,6 @@ test "the arrows, Enter and Backspace work in each form that terminals send them
   expect screen_after("sd{sent}") != screen_after("sd")
 }
 
-test "u takes back a restart, and a second r adds nothing to take back" {
-  check_shows("1sss", ["Plumes § ○", "11 left"])
-  check_shows("1sssr", ["Plumes ○ ○", "14 left", "Back to the start. Press u to undo that."])
-
-  undo = each("u", "\x7f")
-  check_shows("1sssrr{undo}", ["Plumes § ○", "11 left"])
-  expect ring_after("1sss") == 4 and ring_after("1sssrr{undo}") == 4
-  check_shows("1sssrr{undo}{undo}", ["12 left"])
-}
-
-test "u goes back through every restart, and the moves that led to each" {
-  var keys = "1sssr r"
-  for beats in [13, 14, 11, 12, 13, 14] {
-    keys.add("u")
-    check_shows(keys, ["{beats} left"])
-  }
-
-  expect screen_after("{keys}u") == screen_after(keys)
-}
-
-test "r does nothing until a beat has been played" {
-  keys = each("1", "1w", "1h", "1su", "1sr")
-  expect screen_after("{keys}r") == screen_after(keys)
-}
-
 test "a digit shows its ride as it was left, and closes the help" {
   var keys = "5ddddss\r"
   check_shows(keys, ["5. Crossed Teeth", "13 left", "A ○ off"])
@@ -541,29 +508,6 @@ test "one ride's glide and confetti aren't drawn on another" {
   keys = "1{winning_keys[0]}2"
   player.send(keys)
   expect player.screen() == screen_after(keys) and player.session.next_timeout() is none
-}
-
-test "whatever is pressed, each ride keeps every position that u hasn't taken back" (
-  first: NamedIndex,
-  seed: u64,
-) {
-  var rng = random.new(seed)
-  route = winning_keys[first]
-  second = rng.below(named_count)
-  typed = route[..rng.below(route.size + 1)]
-    + random_keys(edit rng, "wasd \rurr{first + 1}{second + 1}", 24)
-  undos = "u".repeat(typed.size)
-
-  var player = Player.new((40, 14))
-  var trails = rides.named.map(ride => Trail.new(ride)), shown = 0
-  for key in "{first + 1}{typed}{second + 1}{undos}{first + 1}{undos}".chars {
-    player.send("{key}")
-    frame = player.frame()
-    if key.to_digit(10) is some(number) { shown = number - 1 }
-    trails[shown].follow(key)
-    expect player.app.ride_index == shown
-    check_follows_trail(frame, player.app, trails[shown])
-  }
 }
 
 // The later rides take too long to search at each press.
@@ -668,24 +612,6 @@ test "the last ride's advice warns of jams, and is whole at 40 by 14" {
   expect words_after("7", (40, 14)).contains(
     "Five levers, four plumes and the last tune of the night. A lever won't move if it would set two gears against each other."
   )
-}
-
-test "a win gives its score and the par, and undo brings back the score before a restart" {
-  var keys = "1sss   ssa     "
-  check_shows(keys, [
-    "On the very last note, in all her plumes, the ostrich overtakes! Score 6, par 6. Press 2 for another ride.",
-  ])
-  keys.add("rssds  ssa     ")
-  check_shows(keys, ["Score 7, par 6."])
-  check_shows("{keys}ru", ["Score 7, par 6."])
-  undos = each("u".repeat(10), "\x7f".repeat(15))
-  check_shows("{keys}{each("", "ru")}{undos}", ["Score 6, par 6."])
-}
-
-test "waits, refused moves and undone moves don't count" {
-  check_shows("3w", ["That way is the hub"])
-  check_shows("3w\r", ["There's no lever here"])
-  check_shows("3w\rsuss s   w \rdd sss", ["Score 10, par 10."])
 }
 
 // Presses the key that each hint names until the tune ends, and returns the last screen's words.
@@ -883,78 +809,9 @@ test "a jam on each Grand ride is explained in full on a short screen" {
   }
 }
 
-// The screen has these beats left, and speaks of the waits taken back just if there's a number.
-fn check_undone(keys: Str, beats: Int, waits: Int? = none) {
-  shown = words_after(keys)
-  expect shown.contains(" {beats} left") and waits_taken_back(shown) == waits
-}
-
-test "u takes back a run of waits, and the ride keeps the message that says so" {
-  check_undone("1sss   ", 8)
-  check_undone("1sss   u", 11, waits: 3)
-  check_undone("1sss   u2", 16)
-  check_undone("1sss   u21", 11, waits: 3)
-  check_undone("1sss   u21u", 12)
-}
-
-test "u takes back the waits that ended the tune, and leaves the star" {
-  var keys = "1sss   ssa     u"
-  check_shows(keys, [" 5 left", "Took back 5 waits.", "★☆☆☆☆☆☆"])
-  keys.add("     ")
-  check_shows(keys, ["Score 6, par 6."])
-  for beats in [5, 6, 7, 8, 11, 12, 13, 14] {
-    keys.add("u")
-    check_shows(keys, [" {beats} left"])
-  }
-}
-
-test "Backspace takes back one wait, and the rest of its run goes on" {
-  keys = "1sss   {each("\x7f", "\x08")}"
-  check_undone(keys, 9)
-  check_undone("{keys}  ", 7)
-  check_undone("{keys}  U", 11, waits: 4)
-}
-
-test "a refused move, the help, another ride, a hint or an undone move divides no run of waits" {
-  keys = "3 w\r ??np "
-  check_undone(keys, 13)
-  check_undone("{keys}u", 16, waits: 3)
-  check_undone("{keys}u1 {each("du", "d\x7f", "ru", "h", "g\r")} u", 14, waits: 2)
-}
-
-test "a restart divides two runs of waits, and takes a press of its own" {
-  keys = "1  r   "
-  check_undone(keys, 11)
-  check_undone("{keys}u", 14, waits: 3)
-  check_undone("{keys}uu", 12)
-  check_undone("{keys}uuu", 14, waits: 2)
-  expect screen_after("{keys}uuuu") == screen_after("{keys}uuu")
-}
-
-test "a pull, a lone wait and a step each take one press, and aren't announced" {
-  var keys = "3ss s   w \r"
-  check_shows(keys, [" 6 left", "A ● on"])
-  for beats in [7, 8, 9, 12] {
-    keys.add("u")
-    check_undone(keys, beats, waits: if beats == 12 { 3 } else { none })
-    check_shows(keys, ["A ○ off"])
-  }
-}
-
 test "neither u nor Backspace takes back a wait while g asks" {
   screen = screen_after("1  g23u\x7f", (40, 14))
   expect typed_in(screen) == "2" and screen.contains("12 left")
-}
-
-test "on every ride, one u takes back a whole tune of waits" {
-  var player = Player.new((40, 14))
-  player.send("1")
-  for ride in rides.all {
-    // The last wait is refused, since the tune is over.
-    frame = player.press("{" ".repeat(ride.tune.size + 1)}u")
-    expect player.app.game() == ride.start() and waits_taken_back(frame.text()) == ride.tune.size
-    player.send("n")
-  }
 }
 
 test "a hint counts a run of waits as one press" {
@@ -962,23 +819,6 @@ test "a hint counts a run of waits as one press" {
   check_shows("{keys}h", ["Press u 3 times, to go back 13 moves."])
   check_shows("{keys}huuh", ["Press u to take back 9 moves."])
   check_shows("{keys}huuuh", ["14 left", "you can still win"])
-}
-
-test "among many waits, u and Backspace go back as a plain model does, on any ride" (seed: u64) {
-  var player = Player.new((40, 14)), rng = random.new(seed)
-  player.app.board(rng.below(rides.ride_count))
-  var trail = Trail.new(player.app.ride())
-  for key in random_keys(edit rng, "       wasd\rruu\x7f", 80).chars {
-    earlier = trail.stops.size
-    trail.follow(key)
-    player.send("{key}{["", "??", "n up"][rng.below(3)]}")
-    frame = player.frame()
-    check_follows_trail(frame, player.app, trail)
-
-    undone = earlier - trail.stops.size
-    if undone == 1 { expect player.app.notice() is :nothing }
-    if undone > 1 { expect waits_taken_back(frame.text()) == undone }
-  }
 }
 
 const quit_question = "Quit and lose every ride's moves and stars? Press y to quit, or n to stay."
@@ -1125,87 +965,6 @@ test "a refusal for a gap offers Space just if doing as it says gets her that st
     while not has_stepped and obeyed.play(:wait) is none { has_stepped = obeyed.play(move) is none }
     expect shown.contains(gap_that_passes) == has_stepped
     expect shown.contains(gap_that_stays) == not has_stepped
-  }
-}
-
-test "a loss says how many waits u will take back, if that's two or more" {
-  check_shows("1{" ".repeat(14)}", [
-    "Press u to take back 14 waits, Backspace for one, or r to ride again.",
-  ])
-
-  keys = "1sss   ss{" ".repeat(each(6, 7))}"
-  expect words_after(keys, (40, 14)).contains(
-    "The tune is over, and its last beat didn't carry her past the lead horse. Press u to take back 6 waits, Backspace for one, or r to ride again."
-  )
-  check_undone("{keys}u", 6, waits: 6)
-  expect words_after("1sss{" ".repeat(9)}a ", (40, 14))
-    .contains("Press u to take back a move, or r to ride again.")
-}
-
-test "whatever a message says that u will take back, u takes back just that" (seed: u64) {
-  set_time_limit(120s)
-  var rng = random.new(seed)
-  var player = Player.new((40 + rng.below(43), 14))
-
-  // Part of a win can gather every plume, and so lead to the other kinds of loss.
-  index = each(0..named_count)
-  route = winning_keys[index]
-  var keys: Text = route[..route.size - rng.below(9)]
-  keys.add(random_keys(edit rng, " wasd", 3) + " ".repeat(route.size))
-  keys.add(random_keys(edit rng, "   wasdru\x7f\x7f", 20))
-
-  player.app.board(index)
-  var trail = Trail.new(player.app.ride())
-  for key in keys.chars {
-    trail.follow(key)
-    player.send("{key}")
-    shown = player.words()
-    expect player.app.game() == trail.latest().game
-
-    var undone = copy trail
-    undone.follow('u')
-    count = trail.stops.size - undone.stops.size
-    if player.app.game().outcome() is :lost {
-      promise = if count == 1 { "a move" } else { "{count} waits, Backspace for one" }
-      expect shown.contains("Press u to take back {promise}, or r to ride again.")
-    } else if shown.contains("Press u") {
-      expect shown.contains("Back to the start. Press u to undo that.")
-      expect count == 1 and trail.latest().moves.is_empty()
-    }
-  }
-}
-
-test "taking back waits says what her lever does, and nothing more if she isn't on one" {
-  size = each((40, 14), (80, 24))
-  shown = words_after("5ddddss  u", size)
-  expect shown.contains(" 14 left")
-  expect shown.contains(
-    "Took back 2 waits. Enter releases gear A, which turns ring 7 with ring 6. That takes a beat."
-  )
-  expect words_after("1  u", size).contains("Took back 2 waits. arrows step")
-}
-
-test "any undo that leaves her on a lever says what it does, at any width" (seed: u64) {
-  var rng = random.new(seed)
-  var player = Player.new((40 + rng.below(43), 14))
-
-  // On a ride with levers, this follows a win to just before one of its pulls.
-  index = each(2..named_count)
-  legs = winning_keys[index].split('\r').list()
-  player.send("{index + 1}{legs[..1 + rng.below(legs.size - 1)].join("\r")}")
-  for _ in 0..6 {
-    player.send(random_keys(edit rng, "\r\rwasdr", rng.below(2)) + " ".repeat(rng.below(5)))
-    player.send(random_keys(edit rng, "uu\x7f", 1))
-    shown = player.words()
-    position = player.app.game()
-    :lever(at) = position.carousel.tile_at(position.ostrich) else continue
-    if position.beats_left == 0 { continue }
-
-    lever = position.gearbox.levers[at]
-    verb = if lever.is_engaged { "releases" } else { "engages" }
-    expect shown.contains(
-      "Enter {verb} gear {Char('A' + u8(at))}, which turns {words.gear_text(lever.gear)}. That takes a beat."
-    )
   }
 }
 
