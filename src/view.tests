@@ -5,11 +5,11 @@ import ./graded
 import ./sketch
 import ./view_tests/chooser { Chooser }
 import ./view_tests/player {
-  NamedIndex, Player, check_shows, part_of_a_win, random_keys, screen_after, single_keys, unwrapped,
-  winning_keys, words_after,
+  NamedIndex, Player, check_shows, effect_of, part_of_a_win, random_keys, screen_after, single_keys,
+  unwrapped, winning_keys, words_after,
 }
 import ./view_tests/readouts {
-  check_follows_trail, check_help_lists_keys, check_readouts, ring_after, stars_in, typed_in,
+  check_follows_trail, check_readouts, quit_question, ring_after, stars_in, typed_in,
 }
 import ./view_tests/trail { Trail, move_for }
 
@@ -76,12 +76,6 @@ test "a loss says what was lacking" {
   expect words_after("sss   ssa    d").contains("didn't carry her past")
 }
 
-test "the wheel is left out if the terminal is too small for it" {
-  expect screen_after("").contains("♪14")
-  small = screen_after("", each((79, 24), (80, 23)))
-  expect not small.contains("♪14") and small.contains("· @ ·")
-}
-
 test "the rings glide from where they were, and settle within half a second" {
   var player = Player.new()
   old_ring = "2 · · · ·     · · · · · ·     · · +2"
@@ -105,29 +99,6 @@ test "? brings the poster back, and no move is made behind it" {
   expect screen_after("s?dsu{each(" ", "\r", "?")}") == screen_after("s")
 }
 
-// A hint is left to the other tests, since on the last ride it takes too long to ask for many.
-test "any keys can be drawn at any size" (seed: u64, columns: u8, rows: u8) {
-  var player = Player.new((columns / 2, rows / 6)), rng = random.new(seed)
-  for key in random_keys(edit rng, "wasdsd  \rur?1234567npg09", 30).chars {
-    player.send("{key}")
-    player.advance(30ms)
-    frame = player.frame(is_shaded: true)
-    if columns / 2 >= 40 and rows / 6 >= 14 and not player.app.is_poster_up {
-      expect frame.text().contains("@")
-      check_readouts(frame, player.app)
-    }
-  }
-}
-
-test "the longest messages aren't cut short on a narrow terminal" {
-  size = each((80, 24), (60, 24), (40, 24))
-  expect words_after("5aaaaaa s\r", size).contains("It can't do both.")
-  expect words_after("sss   ssa    d", size).contains("or r to ride again.")
-  for index, ride in rides.named {
-    expect words_after("{index + 1}", size).contains(ride.advice)
-  }
-}
-
 test "a win throws confetti, which clears by itself or with an undo" {
   var player = Player.new()
   player.send(" {winning_keys[0]}")
@@ -140,12 +111,6 @@ test "a win throws confetti, which clears by itself or with an undo" {
   player.send("u")
   expect not player.screen().contains("*")
   expect not screen_after(winning_keys[0]).contains("*")
-}
-
-test "a long message doesn't push the outer rings off a small screen" {
-  screen = screen_after("6", (40, 14))
-  expect screen.contains("@")
-    and screen.contains(sketch.map_rows(rides.named[5].start()).join("\n"))
 }
 
 // Every place on the map and on the wheel of an 80 by 24 screen is as the game has it.
@@ -213,102 +178,6 @@ test "the gold appears when the horses are reversed, and falls in a gap if that'
 
   late = screen_after("3ss s   w  \r", (40, 24))
   expect late.contains("6 · ·   ◇ ◇ ║ · · · ·       ║ · · +1\n{horses}")
-}
-
-test "a jam is explained in full at 40 by 14" {
-  expect screen_after("5aaaaaa s\r", (40, 14)).trim_end() == """
-    Crossed Teeth ○ ○ ○          12 left
-    1 · · Π · · · ║ · · · Π · · · ║ · +1
-    2 · ║     · ·     @ ║     · ·     +2
-    3   · · ║ · Π       § · ║ § Π     +1
-    4 · · ║     ·     A · ║     ·     +3
-    5 · Π     ║ ·   · § Π     ║ ·   · +2
-    6 ·       ║     · ·       ║     · +1
-    7       ║   ♘ · ♘ · ♘ · ♘ · ♞   ║ +1
-    A ● ✗ +1  B ○ ✗ -2
-    The lever won't move: gear A would turn
-    ring 7 by +1 (with ring 6), but gear B
-    would turn it by -2 (against ring 2). It
-    can't do both.
-    arrows step  space wait  ? help  q quit
-    """
-}
-
-test "both levers of a jam are listed in full at 60 by 18" {
-  screen = screen_after("5aaaaaa s\r", (60, 18))
-  expect screen.contains(
-    "A ● on  ring 7 with ring 6      ✗ +1\nB ○ off ring 7 against ring 2   ✗ -2"
-  )
-}
-
-test "nothing that she plays by is lost at any size from 40 by 14 up" {
-  set_time_limit(120s)
-  keys = each(
-    "1",
-    "2",
-    "3",
-    "4",
-    "5",
-    "6",
-    "7",
-    "7n",
-    "1ppp",
-    "7g400\r237",
-    "5aaaaaa s\r",
-    "7ds s\r",
-    "1sss   ssa    d",
-    "1sss   ss      ",
-    "1sss   s       ",
-    "7{" ".repeat(28)}",
-    "1sss   ssa    dh",
-    "7{winning_keys[6]}",
-  )
-  var player = Player.new()
-  _ = player.press(keys)
-  map = sketch.map_rows(player.app.game())
-  for columns in 40..=82 {
-    for rows in 14..=26 {
-      player.resize((columns, rows))
-      frame = player.frame()
-      check_readouts(frame, player.app)
-      screen = frame.text()
-      expect map.all(row => screen.contains(row))
-    }
-  }
-}
-
-test "at 80 columns the last row has room for the hint and ride keys too" {
-  expect screen_after("")
-    .contains("arrows step  space wait  enter pull  u undo  h hint  1-7 ride  ? help  q quit")
-}
-
-test "the poster keeps its rules and its keys at any size from 40 by 14 up" {
-  for columns in 40..=100 {
-    for rows in 14..=26 {
-      shown = words_after("?", (columns, rows))
-      expect not shown.contains("…") and shown.contains("Levers")
-      check_help_lists_keys(shown)
-      expect shown.contains("help, quit") and shown.contains("Press space to ride.")
-    }
-  }
-}
-
-test "a jam among five levers blames just the two that disagree" {
-  screen = words_after("7ds sa\r", (40, 14))
-  expect screen.contains("A ○ B ○ ✗ +3 C ● D ○ E ● ✗ -2")
-  expect screen.contains(
-    "gear B would turn ring 6 by +3 (with ring 3), but gear E would turn it by -2 (in reverse)."
-  )
-}
-
-// These are the narrowest screens that give a message four, three and two rows.
-test "all that's said on the way to a win fits on a short screen" {
-  index = each(0..named_count)
-  var player = Player.new((each(40, 60, 80), 14))
-  for key in "{index + 1}{winning_keys[index]}".chars {
-    frame = player.press("{key}")
-    check_readouts(frame, player.app)
-  }
 }
 
 test "once she has every plume, the message says whether she's on gold, or if there's any" {
@@ -438,63 +307,6 @@ test "one ride's glide and confetti aren't drawn on another" {
   expect player.screen() == screen_after(keys) and player.session.next_timeout() is none
 }
 
-const request_for_room = "Make the window at least 40 by 14, or press q to quit."
-
-test "a small window asks to be larger, drops keys, and then gives the ride back" {
-  var player = Player.new()
-  _ = player.press("1sss")
-  for size in [(80, 10), (39, 14), (40, 13)] {
-    player.resize(size)
-    expect player.words() == request_for_room
-    expect unwrapped(player.press("ur2 ?").text()) == request_for_room
-  }
-
-  player.resize((40, 14))
-  screen = player.screen()
-  expect screen == screen_after("1sss", (40, 14)) and screen.contains("11 left")
-  expect screen.contains(sketch.map_rows(player.app.game()).join("\n"))
-}
-
-test "at every size under 40 by 14, the screen has as much of the request as fits, and no more" {
-  var player = Player.new()
-  _ = player.press(each("", "1s"))
-  letters = request_for_room.replace(" ", "")
-  for columns in 0..=82 {
-    for rows in 0..=26 {
-      if columns >= 40 and rows >= 14 { continue }
-      player.resize((columns, rows))
-      screen = player.screen()
-      shown = unwrapped(screen).replace(" ", "")
-      is_full = columns == 0 or screen.lines().count(row => not row.is_blank()) == rows
-      expect shown == letters or (is_full and letters.starts_with(shown))
-    }
-  }
-}
-
-// The keys come before the small window has been drawn, as well as after.
-test "no key changes a ride or the help while the window is too small" {
-  var player = Player.new()
-  before = player.press(each("", "5ddddss", "1sssh", "1s?", "1sg3", "1sq")).text()
-  kept = copy player.app
-  size = each((80, 13), (39, 24), (0, 0))
-  for event in player.session.active_events() {
-    if event is :key(:char('q' | 'Q'), _) { continue }
-    player.resize(size)
-    for _ in 0..2 {
-      player.session.send_event(event)
-      _ = player.frame()
-      expect player.app == kept and not player.has_quit()
-    }
-
-    player.resize((80, 24))
-    expect player.screen() == before
-  }
-
-  player.resize(size)
-  _ = player.press("q")
-  expect player.has_quit()
-}
-
 test "the game can be played with Caps Lock on" {
   expect ring_after("1SSS") == 4
   check_shows("1SSS", ["11 left"])
@@ -515,21 +327,6 @@ test "every capital does what its small letter does, on every screen" {
     small = "{letter}"
     expect effect_of(small.upper_ascii(), keys, size) == effect_of(small, keys, size)
   }
-}
-
-// The state, and whether the game has quit, once a key is pressed at this size after some others.
-fn effect_of(key: Str, earlier_keys: Str, size: (Int, Int)) -> (App, Bool) {
-  var player = Player.new((40, 14))
-  _ = player.press(earlier_keys)
-  player.resize(size)
-  _ = player.press(key)
-  (player.app, player.has_quit())
-}
-
-test "the last ride's advice warns of jams, and is whole at 40 by 14" {
-  expect words_after("7", (40, 14)).contains(
-    "Five levers, four plumes and the last tune of the night. A lever won't move if it would set two gears against each other."
-  )
 }
 
 test "100 follows 7, and 1 follows 399" {
@@ -607,21 +404,6 @@ test "g closes the help, and canceling doesn't bring it back" {
     and screen_after("1s?g\r") == screen_after("1s")
 }
 
-test "a small window keeps g's question, and drops its keys" {
-  var player = Player.new()
-  _ = player.press("1g3")
-  player.resize((80, 10))
-  expect unwrapped(player.press("9\r").text()) == request_for_room
-  player.resize((40, 14))
-  expect typed_in(player.screen()) == "3"
-
-  frame = player.press("00\r")
-  expect frame.text().contains("300. Grand")
-  expect frame.text().contains(sketch.map_rows(graded.all[200].start()).join("\n"))
-  check_readouts(frame, player.app)
-  check_help_lists_keys(unwrapped(player.press("?").text()))
-}
-
 test "while g asks, any key but a digit, Backspace, Enter, Esc and q is dropped" {
   var player = Player.new((40, 14))
   _ = player.press("5ddddssg2")
@@ -658,39 +440,10 @@ test "however rides are chosen, each keeps its own positions and scores" (seed: 
   }
 }
 
-// The fewest keys that end with a lever's refusing to move.
-fn keys_to_jam(start: Game) -> Text {
-  var queue = Deque<(Game, Text)>(), seen = Set<Game>()
-  queue.push_back((start, ""))
-  loop {
-    (position, keys) = queue.pop_front() else panic("she can't reach a jam")
-    for key in "wasd \r".chars {
-      var next = copy position
-      refusal = next.play(move_for(key) else panic("it isn't a move"))
-      if refusal is some(:jammed(_)) { return "{keys}{key}" }
-      if refusal is none and seen.add(next) { queue.push_back((next, "{keys}{key}")) }
-    }
-  }
-}
-
-test "a jam on each Grand ride is explained in full on a short screen" {
-  number = each(300..400)
-  var player = Player.new((40, 14))
-  player.send("g{number}\r{keys_to_jam(graded.all[number - 100].start())}")
-  for columns in [40, 60, 80] {
-    player.resize((columns, 14))
-    frame = player.frame()
-    expect unwrapped(frame.text()).contains("It can't do both.")
-    check_readouts(frame, player.app)
-  }
-}
-
 test "neither u nor Backspace takes back a wait while g asks" {
   screen = screen_after("1  g23u\x7f", (40, 14))
   expect typed_in(screen) == "2" and screen.contains("12 left")
 }
-
-const quit_question = "Quit and lose every ride's moves and stars? Press y to quit, or n to stay."
 
 test "a stray q in g's question asks first, and so does one with only a star to lose" {
   var player = Player.new()
@@ -775,31 +528,6 @@ test "while q asks, y quits, n and Esc change nothing, and other keys are droppe
 
   _ = player.press("y")
   expect player.has_quit()
-}
-
-test "a small window keeps q's question, drops y, and quits at q" {
-  var player = Player.new()
-  _ = player.press("1sq")
-  player.resize((39, 14))
-  expect unwrapped(player.press("y").text()) == request_for_room
-  for columns in 40..=82 {
-    player.resize((columns, 14))
-    expect player.words() == quit_question and not player.has_quit()
-  }
-
-  player.resize((39, 14))
-  _ = player.press("q")
-  expect player.has_quit()
-}
-
-test "q asks as soon as the window has grown, even before that's drawn" {
-  var player = Player.new()
-  _ = player.press("1s")
-  player.resize((39, 14))
-  _ = player.screen()
-  player.resize((40, 14))
-  expect unwrapped(player.press("q").text()) == quit_question
-  expect not player.has_quit()
 }
 
 const gap_that_passes = "She'd land in a gap. Go another way, or press Space to let the rings turn."

@@ -89,3 +89,12 @@ pub fn single_keys() -> List<Text> {
   List.filled_by(95, index => "{Char(' ' + u8(index))}")
     + ["\r", "\t", "\x1b", "\x7f", "\x08", "\x1b[A", "\x1b[B", "\x1b[C", "\x1b[D"]
 }
+
+// The state, and whether the game has quit, once a key is pressed at this size after some others.
+pub fn effect_of(key: Str, earlier_keys: Str, size: (Int, Int)) -> (App, Bool) {
+  var player = Player.new((40, 14))
+  _ = player.press(earlier_keys)
+  player.resize(size)
+  _ = player.press(key)
+  (player.app, player.has_quit())
+}

@@ -60,6 +60,11 @@ pub fn check_help_lists_keys(shown: Str) {
 
 const ride_question = "Ride (1-7 or 100-399):"
 
+pub const quit_question =
+  "Quit and lose every ride's moves and stars? Press y to quit, or n to stay."
+
+pub const request_for_room = "Make the window at least 40 by 14, or press q to quit."
+
 // What follows g's question on its row, or none if it isn't being asked.
 pub fn typed_in(screen: Str) -> Text? {
   rest = try screen.cut_text(ride_question).1
