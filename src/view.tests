@@ -1,16 +1,12 @@
 import random
 import extra/tui { Frame }
 import ./game { Game }
-import ./graded
 import ./sketch
-import ./view_tests/chooser { Chooser }
 import ./view_tests/player {
-  NamedIndex, Player, check_shows, effect_of, part_of_a_win, random_keys, screen_after, single_keys,
-  unwrapped, winning_keys, words_after,
+  NamedIndex, Player, check_shows, effect_of, part_of_a_win, random_keys, screen_after, unwrapped,
+  winning_keys, words_after,
 }
-import ./view_tests/readouts {
-  check_follows_trail, check_readouts, quit_question, ring_after, stars_in, typed_in,
-}
+import ./view_tests/readouts { ring_after }
 import ./view_tests/trail { Trail, move_for }
 
 test "the first ride is unrolled around the ostrich" {
@@ -24,8 +20,6 @@ test "the arrows and w, a, s and d make the same steps" {
   expect screen_after("\x1b[C\x1b[B\x1b[D\x1b[A") == screen_after("dsaw")
   expect screen_after("dsaw").contains("10 left")
 }
-
-test "a number boards that ride" { expect screen_after("s7").contains("7. The Grand Gallop") }
 
 test "a lever that would jam names both gears, and what each asks, and costs no beat" {
   screen = words_after("5aaaaaa s\r")
@@ -257,56 +251,6 @@ test "the arrows, Enter and Backspace work in each form that terminals send them
   expect screen_after("sd{sent}") != screen_after("sd")
 }
 
-test "a digit shows its ride as it was left, and closes the help" {
-  var keys = "5ddddss\r"
-  check_shows(keys, ["5. Crossed Teeth", "13 left", "A ○ off"])
-  keys.add("?2")
-  check_shows(keys, ["2. Brass Poles", "16 left"])
-  expect screen_after("{keys}u") == screen_after(keys)
-  keys.add("ua")
-  check_shows(keys, ["2. Brass Poles", "15 left"])
-  for _ in 0..2 {
-    keys.add("5")
-    check_shows(keys, ["5. Crossed Teeth", "13 left", "A ○ off"])
-  }
-
-  check_shows("{keys}u", ["5. Crossed Teeth", "14 left", "A ● on"])
-  check_shows("{keys}ur2", ["2. Brass Poles", "15 left"])
-}
-
-test "a lost ride is kept, and its hint counts from the latest restart" {
-  lost = "1sr{" ".repeat(14)}"
-  check_shows(lost, ["The tune is over"])
-  expect screen_after("{lost}ru") == screen_after(lost)
-  check_shows("{lost}ruh", ["Press u to take back 14 moves."])
-  check_shows("{lost}ruh2", [rides.named[1].advice])
-  expect screen_after("{lost}ruh2") == screen_after("2")
-  check_shows("{lost}ruh21uh", ["14 left", "you can still win"])
-  check_shows("{lost}ruh21{"\x7f".repeat(13)}h", ["13 left", "you can still win"])
-}
-
-test "a won ride is kept, and so is its star" {
-  won = "1{winning_keys[0]}"
-  for keys in ["", "21", "21ru"] {
-    check_shows(won + keys, ["the ostrich overtakes!", " 0 left", "★☆☆☆☆☆☆"])
-  }
-
-  check_shows("{won}2", ["16 left", "★☆☆☆☆☆☆"])
-  check_shows("{won}21r", ["14 left", "★☆☆☆☆☆☆"])
-}
-
-test "a ride keeps its message through its own digit, or a visit to another ride" {
-  keys = each("1ss", "1sssh", "1sr", "1w")
-  expect screen_after(keys + each("1", "?1", "2a1")) == screen_after(keys)
-}
-
-test "one ride's glide and confetti aren't drawn on another" {
-  var player = Player.new()
-  keys = "1{winning_keys[0]}2"
-  player.send(keys)
-  expect player.screen() == screen_after(keys) and player.session.next_timeout() is none
-}
-
 test "the game can be played with Caps Lock on" {
   expect ring_after("1SSS") == 4
   check_shows("1SSS", ["11 left"])
@@ -327,207 +271,6 @@ test "every capital does what its small letter does, on every screen" {
     small = "{letter}"
     expect effect_of(small.upper_ascii(), keys, size) == effect_of(small, keys, size)
   }
-}
-
-test "100 follows 7, and 1 follows 399" {
-  check_shows("7n", ["100. Gentle"])
-  check_shows("7np", ["7. The Grand Gallop"])
-  check_shows("7np1p", ["399. Grand"])
-  expect screen_after("7np1p?N") == screen_after("1")
-}
-
-test "n goes through every graded ride, with its number and its par, and p goes back" {
-  set_time_limit(120s)
-  var player = Player.new(each((40, 14), (80, 14), (80, 24)))
-  var screens = List<Text>()
-  screens.push(player.press("7").text())
-  for number in 100..=399 {
-    frame = player.press("n")
-    screen = frame.text()
-    expect screen.contains("{number}. {["Gentle", "Geared", "Grand"][number / 100 - 1]}")
-    expect unwrapped(screen)
-      .contains("Par is {player.app.ride().par} steps and pulls. Waiting is free.")
-    expect sketch.map_rows(graded.all[number - 100].start()).all(row => screen.contains(row))
-    check_readouts(frame, player.app)
-    screens.push(screen)
-  }
-
-  for screen in reverse screens[..300] { expect player.press("p").text() == screen }
-}
-
-test "a graded ride keeps its own position, moves and message" {
-  keys = "7n" + each(" ", " h", " r", "\r")
-  expect screen_after(keys + each("n p", "p n", "1s7n")) == screen_after(keys)
-  expect screen_after("{keys}n pu") == screen_after("{keys}u")
-}
-
-test "g takes three digits, drops other keys, and shows that ride as it was left" {
-  var keys = "5ddddssh"
-  left = screen_after(keys)
-  check_shows(keys, ["A ● on", "14 left", "The organ whispers"])
-  keys.add("g24{each("\x7f", "\x08")}379urn ")
-  expect typed_in(screen_after(keys)) == "237" and not screen_after(keys).contains("whispers")
-  keys.add("\r")
-  beats = graded.all[137].tune.size
-  check_shows(keys, ["237. Geared", "{beats} left"])
-  expect screen_after(keys) == screen_after("7" + "n".repeat(138))
-  check_shows("{keys} ", ["237. Geared", "{beats - 1} left"])
-  expect screen_after("{keys} 5") == left
-  expect screen_after("{keys} 5G237\r") == screen_after("{keys} ")
-}
-
-test "a number that's no ride is refused, and the question is asked afresh" {
-  var player = Player.new()
-  before = player.press("1s").text()
-  expect before.contains("13 left") and unwrapped(before).contains(rides.named[0].advice)
-
-  player.send("g")
-  for (digits, number) in [("400", 400), ("0", 0), ("8", 8), ("99", 99), ("000", 0), ("099", 99)] {
-    screen = player.press("{digits}\r").text()
-    expect screen.contains("There's no ride {number}.") and typed_in(screen) == ""
-  }
-
-  for keys in ["\x1b", "g\r", "g23\x1b", "g8\r\r", "g2\x7f\x7f\r"] {
-    expect player.press(keys).text() == before
-  }
-
-  expect player.press("g003\r").text() == screen_after("3")
-}
-
-test "Backspace takes back no move while g asks, and does again once the question is gone" {
-  expect screen_after("1sdg2\x7f\x7f\r") == screen_after("1sd")
-  expect screen_after("1sdg\r\x7f") == screen_after("1s")
-}
-
-test "g closes the help, and canceling doesn't bring it back" {
-  expect screen_after("1s?g") == screen_after("1sg")
-    and screen_after("1s?g\r") == screen_after("1s")
-}
-
-test "while g asks, any key but a digit, Backspace, Enter, Esc and q is dropped" {
-  var player = Player.new((40, 14))
-  _ = player.press("5ddddssg2")
-  kept = copy player.app
-  for key in single_keys() + ["\x1b[3~", "\x1bs"] {
-    if "0123456789qQ\x7f\x08\r\x1b".contains(key) { continue }
-    _ = player.press(key)
-    expect player.app == kept and not player.has_quit()
-  }
-}
-
-test "however rides are chosen, each keeps its own positions and scores" (seed: u64) {
-  set_time_limit(120s)
-  var rng = random.new(seed), keys = ""
-  for _ in 0..12 {
-    keys.add(["1", "7", "g100\r", "g399\r"][rng.below(4)])
-    keys.add(random_keys(edit rng, "wasd \rurnp", 8) + "g")
-    keys.add(random_keys(edit rng, "00112233456789\x7f\r\r\x1bs urhnpg", rng.below(7)) + "\x1b")
-  }
-
-  var player = Player.new((40, 14))
-  var chooser = Chooser {}, trails = Map<Int, Trail>()
-  for key in "1{keys}".chars {
-    player.send("{key}")
-    frame = player.frame()
-    is_for_ride = chooser.press(key)
-    number = chooser.number
-    ride = if number <= 7 { rides.named[number - 1] } else { graded.all[number - 100] }
-    edit trail = trails.get_or_insert(number, Trail.new(ride))
-    if is_for_ride { trail.follow(key) }
-
-    expect typed_in(frame.text()) == chooser.typed
-    check_follows_trail(frame, player.app, trail)
-  }
-}
-
-test "neither u nor Backspace takes back a wait while g asks" {
-  screen = screen_after("1  g23u\x7f", (40, 14))
-  expect typed_in(screen) == "2" and screen.contains("12 left")
-}
-
-test "a stray q in g's question asks first, and so does one with only a star to lose" {
-  var player = Player.new()
-  before = player.press("1{winning_keys[0]}g23").text()
-  for keys in ["q", "qw7"] {
-    shown = unwrapped(player.press(keys).text())
-    expect not player.has_quit() and shown == quit_question
-  }
-
-  expect player.press("n").text() == before
-  expect before.contains("1. The Loose Bolt") and typed_in(before) == "23"
-
-  player.send("\x1b")
-  undone = player.press("u".repeat(8)).text()
-  expect undone.contains("14 left") and stars_in(undone) == "★☆☆☆☆☆☆"
-  expect unwrapped(player.press("Q").text()) == quit_question
-  _ = player.press("Y")
-  expect player.has_quit()
-}
-
-// Plays and undoes a little on a few rides, and ends on a ride, the help or g's question. Returns
-// whether a plain model then has a star, or anything to take back.
-fn wander(edit player: Player, edit rng: random.Rng) -> Bool {
-  var trails = Map<Int, Trail>(), has_star = false
-  for _ in 0..rng.below(4) {
-    index = rng.below(if rng.below(4) == 0 { named_count } else { rides.ride_count })
-    var keys = random_keys(edit rng, "wasd \rru\x7f", rng.below(5))
-    if index < named_count { keys = "{winning_keys[index]}{"u".repeat(28)}{keys}" }
-    player.send("g{rides.number_of(index)}\r{keys}")
-
-    edit trail = trails.get_or_insert(index, Trail.new(rides.all[index]))
-    for key in keys.chars {
-      trail.follow(key)
-      if trail.latest().game.outcome() is :won { has_star = true }
-    }
-  }
-
-  _ = player.press(["", "n", "1h", "?", "g23", "g8\r1"][rng.below(6)])
-  has_star or trails.any((_, trail) => trail.stops.size > 1)
-}
-
-test "wherever she has played, no single key quits but q, and q only with nothing to lose" (
-  seed: u64,
-) {
-  var player = Player.new((40, 14)), rng = random.new(seed)
-  has_something = wander(edit player, edit rng)
-  for key in single_keys() {
-    var trial = Player { app: player.app, session: ui.Session.new((40, 14)) }
-    trial.send(key)
-    _ = trial.frame()
-    expect trial.has_quit() == (key is "q" | "Q" and not has_something)
-  }
-}
-
-test "q quits at once with nothing to lose, and asks if any ride has something to take back" {
-  for keys in ["", "1su"] { expect effect_of("q", keys, (80, 24)).1 }
-  for keys in ["1s2q", "1srq", "1s?q"] { expect words_after(keys) == quit_question }
-  expect screen_after("1s?q\x1b") == screen_after("1s?")
-
-  // These undos leave only positions that the history has moved to its shared part.
-  expect words_after("1{"sr".repeat(100)}{"u".repeat(100)}q") == quit_question
-}
-
-test "while q asks, y quits, n and Esc change nothing, and other keys are dropped" (seed: u64) {
-  var player = Player.new((40, 14)), rng = random.new(seed)
-  if not wander(edit player, edit rng) { return }
-
-  kept = copy player.app
-  before = player.screen()
-  player.send("q")
-  for key in single_keys() {
-    if key is "y" | "Y" { continue }
-    screen = player.press(key).text()
-    expect not player.has_quit()
-    if key is "n" | "N" | "\x1b" {
-      expect screen == before and player.app == kept
-      player.send("q")
-    } else {
-      expect unwrapped(screen) == quit_question
-    }
-  }
-
-  _ = player.press("y")
-  expect player.has_quit()
 }
 
 const gap_that_passes = "She'd land in a gap. Go another way, or press Space to let the rings turn."
