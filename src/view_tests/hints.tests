@@ -103,6 +103,18 @@ test "a hint says how far to go back when the ride is lost" {
   expect words_after("sss   ssa    duh").contains("you can still win")
 }
 
+test "a move after the tune has ended replaces a hint with the loss" {
+  keys = "1{" ".repeat(14)}h"
+  check_shows(keys, [
+    "The organ whispers: there's no winning from here. Press u to take back 14 moves.",
+  ])
+  check_shows("{keys} ", [
+    "The tune is over, and she's still short of 2 plumes. Press u to take back 14 waits, Backspace for one, or r to ride again.",
+  ])
+  expect not words_after("{keys} ").contains("whispers")
+  check_shows("{keys} \x7f", [" 1 left"])
+}
+
 test "doing as a hint says gets back from a ride that was lost long ago" {
   waits = " ".repeat(14)
   undos = undo_keys(words_after("{waits}h"))

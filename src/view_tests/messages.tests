@@ -31,6 +31,12 @@ test "a move that's refused says why, and isn't a move to take back" {
   expect screen_after("s\ru") == screen_after("")
 }
 
+test "the rim and a horse each refuse a step in their own words" {
+  check_shows("6s", ["That way is off the carousel altogether.", " 24 left"])
+  check_shows("6wwws", ["A horse is in the way, and he's bolted down.", " 21 left"])
+  check_shows("6wwwsu", [" 22 left"])
+}
+
 const gap_that_passes = "She'd land in a gap. Go another way, or press Space to let the rings turn."
 const gap_that_stays = "She'd land in a gap, and waiting won't help. Go another way."
 
@@ -133,6 +139,11 @@ test "a win earns a star, which stays, and offers a ride that isn't won yet" {
     .contains("the ostrich overtakes! Score 6, par 6. Press 2 for another ride.")
   expect words_after("{winning_keys[0]} u3").contains("★☆☆☆☆☆☆")
   expect words_after("7{winning_keys[6]}").contains("Press 1 for another ride.")
+}
+
+test "a win passes over a ride that's won already" {
+  check_shows("2a swa sa s s    ", ["the ostrich overtakes!"])
+  check_shows("2a swa sa s s    1sss   ssa     ", ["Score 6, par 6. Press 3 for another ride."])
 }
 
 test "all seven rides are won from the keyboard" {

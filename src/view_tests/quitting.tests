@@ -1,7 +1,6 @@
 // When q asks first, and what its question does with each key.
 import random
 import extra/term_ui as ui
-import ../game
 import ../rides { named_count }
 import ./player {
   Player, effect_of, random_keys, screen_after, single_keys, unwrapped, winning_keys, words_after,
@@ -26,6 +25,15 @@ test "a stray q in g's question asks first, and so does one with only a star to 
   expect unwrapped(player.press("Q").text()) == quit_question
   _ = player.press("Y")
   expect player.has_quit()
+}
+
+test "staying keeps a refused number, and the digits that were typed after it" {
+  keys = "1sg400\r23qn"
+  expect screen_after(keys).contains("There's no ride 400.\nRide (1-7 or 100-399): 23\n")
+  expect words_after(keys).contains(" 13 left")
+  for phrase in ["237. Geared", " 16 left", "Par is 11 steps and pulls."] {
+    expect words_after("{keys}7\r").contains(phrase)
+  }
 }
 
 test "q quits at once with nothing to lose, and asks if any ride has something to take back" {

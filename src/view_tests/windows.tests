@@ -21,6 +21,18 @@ test "at 80 columns the last row has room for the hint and ride keys too" {
     .contains("arrows step  space wait  enter pull  u undo  h hint  1-7 ride  ? help  q quit")
 }
 
+test "at 60 columns the last row names the keys as far as undo" {
+  expect screen_after("1", (60, 14)).lines()[13]
+    == "arrows step  space wait  enter pull  u undo  ? help  q quit"
+}
+
+test "the legend is left out before the tune's notes and the map's heading" {
+  rows = each(18, 19)
+  screen = screen_after("1", (40, rows))
+  expect screen.contains("▁▁▅▅▆▆▅▄▄▃▃▂▂▁") and screen.contains("‹ back")
+  expect screen.contains("║ brass pole") == (rows == 19)
+}
+
 test "the longest messages aren't cut short on a narrow terminal" {
   size = each((80, 24), (60, 24), (40, 24))
   expect words_after("5aaaaaa s\r", size).contains("It can't do both.")
@@ -158,6 +170,18 @@ test "the poster keeps its rules and its keys at any size from 40 by 14 up" {
       expect shown.contains("help, quit") and shown.contains("Press space to ride.")
     }
   }
+}
+
+test "the help has its full rules from 60 by 23, and its portrait from 72 by 23" {
+  (short_rules, full_rules) = ("Each move turns every ring.", "A wooden ostrich has come loose")
+  for size in [(59, 23), (60, 22)] {
+    expect words_after("?", size).contains(short_rules)
+    expect not words_after("?", size).contains(full_rules)
+  }
+
+  expect words_after("?", (60, 23)).contains(full_rules)
+  expect screen_after("?", (72, 23)).contains("( o >")
+  expect not screen_after("?", (71, 23)).contains("( o >")
 }
 
 // A hint is left to the other tests, since on the last ride it takes too long to ask for many.
