@@ -4,7 +4,7 @@ import ./carousel { Plume }
 import ./game { Game, Move, Refusal }
 import ./hint
 import ./history { History, Position, Rewind, moves_undone, shortest_rewind }
-import ./question { Digit, Question }
+import ./ride_question { Digit, RideQuestion }
 import ./rides { Ride, RideIndex, ride_count }
 import ./scene { Scene }
 
@@ -80,9 +80,9 @@ pub type App {
   // The frames until the latest turn has been shown.
   frames_left: Size = 0,
   cheer_frames_left: Size = 0,
-  pub is_poster_up: Bool = false,
+  pub is_help_up: Bool = false,
   // It's there while the player is being asked for a ride's number.
-  pub readonly question: Question? = none,
+  pub readonly question: RideQuestion? = none,
   // The question about quitting hides the rest of the screen, and leaves it as it is.
   pub is_asking_to_quit: Bool = false,
   pub readonly has_won: [Bool; ride_count] = [false; ride_count],
@@ -128,7 +128,7 @@ pub spec fn App.is_same_but_for_asking(self, other: App) -> Bool {
 pub fn App.new() -> App {
   progress =
     rides.all.map(ride => Frozen.of(Progress { position: Position { game: ride.start() } }))
-  App { ride_index: 0, progress, is_poster_up: true }
+  App { ride_index: 0, progress, is_help_up: true }
 }
 
 pub fn App.ride(self) -> read Ride { rides.all[@ride_index] }
@@ -156,12 +156,12 @@ pub fn App.has_something_to_lose(self) -> Bool {
 
 // Shows a ride as it was left.
 pub fn App.board(edit self, index: RideIndex) {
-  claim @ride_index == index and not @is_poster_up
+  claim @ride_index == index and not @is_help_up
   claim @progress == old @progress and @has_won == old @has_won
 
   if index != @ride_index { @stop_animating() }
   @ride_index = index
-  @is_poster_up = false
+  @is_help_up = false
 }
 
 pub fn App.board_next(edit self) { @board((@ride_index + 1) % ride_count) }
@@ -169,8 +169,8 @@ pub fn App.board_next(edit self) { @board((@ride_index + 1) % ride_count) }
 pub fn App.board_previous(edit self) { @board((@ride_index - 1).floor_mod(ride_count)) }
 
 pub fn App.ask_for_ride(edit self) {
-  @is_poster_up = false
-  @question = Question.new()
+  @is_help_up = false
+  @question = RideQuestion.new()
 }
 
 pub fn App.type_digit(edit self, digit: Digit) {
@@ -181,16 +181,16 @@ pub fn App.erase_digit(edit self) {
   if edit @question is some(asked) { asked.erase() }
 }
 
-pub fn App.answer_question(edit self) {
+pub fn App.answer_ride_question(edit self) {
   asked = @question.take() else return
   match asked.answer() {
     :ride(index) => @board(index)
-    :no_ride(number) => @question = Question.new(refused: number)
+    :no_ride(number) => @question = RideQuestion.new(refused: number)
     :canceled => {}
   }
 }
 
-pub fn App.cancel_question(edit self) { @question = none }
+pub fn App.cancel_ride_question(edit self) { @question = none }
 
 pub fn App.play(edit self, move: Move) {
   // The rules are asked about this move and no other, and they alone can refuse it.

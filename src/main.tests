@@ -82,7 +82,7 @@ test "q and Ctrl-C quit while g asks for a ride" {
   expect Stdout.out.contains("100-399):")
 }
 
-test "--ride starts on that ride, without the poster" {
+test "--ride starts on that ride, without the help" {
   run_as_written()
   (number, title) = each(
     ("4", "4. The Missing Floor"),

@@ -6,7 +6,7 @@ import ./arrows
 import ./carousel { Plume }
 import ./layout { Panel }
 import ./look
-import ./poster
+import ./help
 import ./rides { named_count }
 import ./strip
 import ./wheel
@@ -70,12 +70,12 @@ fn show_in_window(edit app: App, columns: Size, rows: Size, is_shaded: Bool) {
 
   if app.question is not none {
     show_ride(edit app, columns, is_shaded)
-    handle_question_keys(edit app)
+    handle_ride_question_keys(edit app)
     return
   }
 
-  if app.is_poster_up {
-    show_poster(edit app)
+  if app.is_help_up {
+    show_help(edit app)
   } else {
     show_ride(edit app, columns, is_shaded)
     handle_ride_keys(edit app)
@@ -88,7 +88,7 @@ fn show_in_window(edit app: App, columns: Size, rows: Size, is_shaded: Bool) {
   if is_typed('n') { app.board_next() }
   if is_typed('p') { app.board_previous() }
   if is_typed('g') { app.ask_for_ride() }
-  if is_typed('?') { app.is_poster_up = not app.is_poster_up }
+  if is_typed('?') { app.is_help_up = not app.is_help_up }
 }
 
 fn ask_for_room() {
@@ -113,9 +113,9 @@ fn show_only(text: Str) {
   }))
 }
 
-fn show_poster(edit app: App) {
-  ui.column(height: :fill, style: look.plain, poster.show)
-  if is_typed(' ') or ui.is_pressed(:enter) or ui.is_pressed(:escape) { app.is_poster_up = false }
+fn show_help(edit app: App) {
+  ui.column(height: :fill, style: look.plain, help.show)
+  if is_typed(' ') or ui.is_pressed(:enter) or ui.is_pressed(:escape) { app.is_help_up = false }
 }
 
 fn show_ride(edit app: App, columns: Size, is_shaded: Bool) {
@@ -150,14 +150,14 @@ fn handle_ride_keys(edit app: App) {
   if is_typed('r') { app.restart() }
 }
 
-fn handle_question_keys(edit app: App) {
+fn handle_ride_question_keys(edit app: App) {
   for digit in 0..=9 {
     if is_typed(Char('0' + u8(digit))) { app.type_digit(digit) }
   }
 
   if is_backspace_pressed() { app.erase_digit() }
-  if ui.is_pressed(:enter) { app.answer_question() }
-  if ui.is_pressed(:escape) { app.cancel_question() }
+  if ui.is_pressed(:enter) { app.answer_ride_question() }
+  if ui.is_pressed(:escape) { app.cancel_ride_question() }
 }
 
 // A letter counts in either case, since Caps Lock may be on.

@@ -5,11 +5,11 @@ import ./game { Game, Move, Refusal }
 import ./gears { Amount, Clash, Demand, Gear }
 import ./history { Rewind }
 import ./look { lever_name }
-import ./question { Question }
+import ./ride_question { RideQuestion }
 import ./rides { named_count }
 
 pub fn message(app: App) -> Text {
-  if app.question is some(asked) { return question_text(asked) }
+  if app.question is some(asked) { return ride_question_text(asked) }
 
   match app.notice() {
     :refused(refusal) => refusal_text(app, refusal)
@@ -23,7 +23,7 @@ pub fn message(app: App) -> Text {
   }
 }
 
-fn question_text(asked: Question) -> Text {
+fn ride_question_text(asked: RideQuestion) -> Text {
   prompt = "Ride ({rides.valid_numbers}): {asked.digits.map(digit => "{digit}").join("")}"
   if asked.refused is some(number) { "There's no ride {number}.\n{prompt}" } else { prompt }
 }

@@ -53,9 +53,9 @@ test "every capital does what its small letter does, on every screen" {
   }
 }
 
-test "? brings the poster back, and no move is made behind it" {
-  poster_screen = screen_after("s?")
-  expect poster_screen.contains("THE OSTRICH OVERTAKES") and poster_screen.contains("Press space")
+test "? brings the help back, and no move is made behind it" {
+  help_screen = screen_after("s?")
+  expect help_screen.contains("THE OSTRICH OVERTAKES") and help_screen.contains("Press space")
   expect screen_after("s?dsu{each(" ", "\r", "?")}") == screen_after("s")
 }
 

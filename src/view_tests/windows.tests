@@ -161,7 +161,7 @@ test "nothing that she plays by is lost at any size from 40 by 14 up" {
   }
 }
 
-test "the poster keeps its rules and its keys at any size from 40 by 14 up" {
+test "the help keeps its rules and its keys at any size from 40 by 14 up" {
   for columns in 40..=100 {
     for rows in 14..=26 {
       shown = words_after("?", (columns, rows))
@@ -191,7 +191,7 @@ test "any keys can be drawn at any size" (seed: u64, columns: u8, rows: u8) {
     player.send("{key}")
     player.advance(30ms)
     frame = player.frame(is_shaded: true)
-    if columns / 2 >= 40 and rows / 6 >= 14 and not player.app.is_poster_up {
+    if columns / 2 >= 40 and rows / 6 >= 14 and not player.app.is_help_up {
       expect frame.text().contains("@")
       check_readouts(frame, player.app)
     }

@@ -5,7 +5,7 @@ const max_digits = 3
 
 pub type Digit = Int where 0 <= it <= 9
 
-pub type Question {
+pub type RideQuestion {
   pub readonly digits: List<Digit>,
   // The latest answer, if that was no ride's number.
   pub readonly refused: Int?,
@@ -14,15 +14,17 @@ pub type Question {
 
 pub type Answer = ride(RideIndex) | no_ride(Int) | canceled
 
-pub fn Question.new(refused: Int? = none) -> Question { Question { digits: [], refused } }
+pub fn RideQuestion.new(refused: Int? = none) -> RideQuestion {
+  RideQuestion { digits: [], refused }
+}
 
-pub fn Question.add(edit self, digit: Digit) {
+pub fn RideQuestion.add(edit self, digit: Digit) {
   if @digits.size < max_digits { @digits.push(digit) }
 }
 
-pub fn Question.erase(edit self) { _ = @digits.pop() }
+pub fn RideQuestion.erase(edit self) { _ = @digits.pop() }
 
-pub fn Question.answer(self) -> Answer {
+pub fn RideQuestion.answer(self) -> Answer {
   claim match result {
     :ride(index) => spelled_by(@digits) == some(rides.number_of(index))
     :no_ride(other) => spelled_by(@digits) == some(other) and other is not 1..=7 | 100..=399

@@ -1,4 +1,4 @@
-// The poster that opens the game and explains it.
+// The help, which is also the screen that the game opens on.
 import extra/term_ui as ui
 import extra/tui { Frame, Style }
 import ./carousel { Plume }
