@@ -1,5 +1,5 @@
-// Where each ride stands, and what the player can do with the one that's shown. This module knows
-// nothing about the screen.
+// Where each ride stands, which screen is up, and what the player can do. This module knows nothing
+// about drawing or keys.
 import ./carousel { Plume }
 import ./game { Game, Move, Refusal }
 import ./hint
@@ -73,20 +73,24 @@ fn Progress.play(edit self, move: Move) {
 // The event loop copies the session for each key and frame, and shouldn't copy every ride with it.
 type ProgressByRide = List<Frozen<Progress>> where it.size == ride_count
 
+pub type Screen =
+  | ride
+  | help
+  | ride_question(RideQuestion)  // It's asked below the ride, in place of the message.
+  | quit_question(Screen)        // It hides this screen, and leaves it as it is.
+
 pub type App {
-  // The ride that's on screen.
+  pub readonly screen: Screen,
+  // The ride that's on screen, or that will be when the help or a question has gone.
   pub readonly ride_index: RideIndex,
   progress: ProgressByRide,
   // The frames until the latest turn has been shown.
   frames_left: Size = 0,
   cheer_frames_left: Size = 0,
-  pub is_help_up: Bool = false,
-  // It's there while the player is being asked for a ride's number.
-  pub readonly question: RideQuestion? = none,
-  // The question about quitting hides the rest of the screen, and leaves it as it is.
-  pub is_asking_to_quit: Bool = false,
   pub readonly has_won: [Bool; ride_count] = [false; ride_count],
 }
+  // One answer is enough to get back from the question about quitting.
+  claim @screen is not :quit_question(:quit_question(_))
   // What's done on one ride never changes another.
   claim every method {
     every index: RideIndex {
@@ -122,13 +126,17 @@ pub spec fn App.has_same_rides(self, other: App) -> Bool {
 
 // They differ at most in whether the question about quitting is up.
 pub spec fn App.is_same_but_for_asking(self, other: App) -> Bool {
-  self == App { ..other, is_asking_to_quit: @is_asking_to_quit }
+  self == App { ..other, screen: @screen } and uncovered(@screen) == uncovered(other.screen)
+}
+
+spec fn uncovered(screen: Screen) -> Screen {
+  if screen is :quit_question(hidden) { hidden } else { screen }
 }
 
 pub fn App.new() -> App {
   progress =
     rides.all.map(ride => Frozen.of(Progress { position: Position { game: ride.start() } }))
-  App { ride_index: 0, progress, is_help_up: true }
+  App { screen: :help, ride_index: 0, progress }
 }
 
 pub fn App.ride(self) -> read Ride { rides.all[@ride_index] }
@@ -156,41 +164,49 @@ pub fn App.has_something_to_lose(self) -> Bool {
 
 // Shows a ride as it was left.
 pub fn App.board(edit self, index: RideIndex) {
-  claim @ride_index == index and not @is_help_up
+  claim @ride_index == index and @screen == :ride
   claim @progress == old @progress and @has_won == old @has_won
 
   if index != @ride_index { @stop_animating() }
   @ride_index = index
-  @is_help_up = false
+  @screen = :ride
 }
 
 pub fn App.board_next(edit self) { @board((@ride_index + 1) % ride_count) }
 
 pub fn App.board_previous(edit self) { @board((@ride_index - 1).floor_mod(ride_count)) }
 
-pub fn App.ask_for_ride(edit self) {
-  @is_help_up = false
-  @question = RideQuestion.new()
-}
+pub fn App.open_help(edit self) { @screen = :help }
+
+// Closes the help, or cancels the question of which ride to show.
+pub fn App.return_to_ride(edit self) { @screen = :ride }
+
+pub fn App.ask_for_ride(edit self) { @screen = :ride_question(RideQuestion.new()) }
 
 pub fn App.type_digit(edit self, digit: Digit) {
-  if edit @question is some(asked) { asked.add(digit) }
+  if edit @screen is :ride_question(asked) { asked.add(digit) }
 }
 
 pub fn App.erase_digit(edit self) {
-  if edit @question is some(asked) { asked.erase() }
+  if edit @screen is :ride_question(asked) { asked.erase() }
 }
 
 pub fn App.answer_ride_question(edit self) {
-  asked = @question.take() else return
+  :ride_question(asked) = @screen else return
   match asked.answer() {
     :ride(index) => @board(index)
-    :no_ride(number) => @question = RideQuestion.new(refused: number)
-    :canceled => {}
+    :no_ride(number) => @screen = :ride_question(RideQuestion.new(refused: number))
+    :canceled => @return_to_ride()
   }
 }
 
-pub fn App.cancel_ride_question(edit self) { @question = none }
+pub fn App.ask_to_quit(edit self) {
+  if @screen is not :quit_question(_) { @screen = :quit_question(@screen) }
+}
+
+pub fn App.stay(edit self) {
+  if @screen is :quit_question(hidden) { @screen = hidden }
+}
 
 pub fn App.play(edit self, move: Move) {
   // The rules are asked about this move and no other, and they alone can refuse it.

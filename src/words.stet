@@ -9,7 +9,7 @@ import ./ride_question { RideQuestion }
 import ./rides { named_count }
 
 pub fn message(app: App) -> Text {
-  if app.question is some(asked) { return ride_question_text(asked) }
+  if app.screen is :ride_question(asked) { return ride_question_text(asked) }
 
   match app.notice() {
     :refused(refusal) => refusal_text(app, refusal)

@@ -191,7 +191,7 @@ test "any keys can be drawn at any size" (seed: u64, columns: u8, rows: u8) {
     player.send("{key}")
     player.advance(30ms)
     frame = player.frame(is_shaded: true)
-    if columns / 2 >= 40 and rows / 6 >= 14 and not player.app.is_help_up {
+    if columns / 2 >= 40 and rows / 6 >= 14 and player.app.screen is not :help {
       expect frame.text().contains("@")
       check_readouts(frame, player.app)
     }
