@@ -70,6 +70,29 @@ fn Progress.play(edit self, move: Move) {
   @history.push(before)
 }
 
+fn Progress.restart(edit self, take start: Game) {
+  @history.push(replace(edit @position, Position { game: start }))
+  @notice = :restarted
+}
+
+// Returns false if there's nothing to take back.
+fn Progress.undo(edit self, reach: Reach) -> Bool {
+  spec before = @position
+  spec earlier = @history.positions()
+
+  moves = if reach is :run_of_waits { @position.moves_per_press() } else { 1 }
+  for done in 0..moves {
+    invariant @history.positions() == earlier[..earlier.size - done]
+    invariant @position == (earlier + [before])[earlier.size - done]
+    invariant if before.waits > 0 { is_waits_before(@position, before, done) }
+
+    @position = @history.pop() else return false
+  }
+
+  @notice = if moves > 1 { :took_back_waits(moves) } else { :nothing }
+  true
+}
+
 // The event loop copies the session for each key and frame, and shouldn't copy every ride with it.
 type ProgressByRide = List<Frozen<Progress>> where it.size == ride_count
 
@@ -269,11 +292,7 @@ pub fn App.restart(edit self) {
 
   start = @ride().start()
   if @game().beats_left == start.beats_left { return }
-  @progress[@ride_index].edit_value(current => {
-    current.history.push(replace(edit current.position, Position { game: start }))
-    current.notice = :restarted
-  })
-
+  @progress[@ride_index].edit_value(current => current.restart(start))
   @stop_animating()
 }
 
@@ -303,20 +322,7 @@ pub fn App.undo(edit self, reach: Reach) {
 
   claim @has_won == old @has_won and @ride_index == old @ride_index
 
-  is_undone = @progress[@ride_index].edit_value(current => {
-    moves = if reach is :run_of_waits { current.position.moves_per_press() } else { 1 }
-    for done in 0..moves {
-      invariant current.history.positions() == earlier[..earlier.size - done]
-      invariant current.position == (earlier + [before])[earlier.size - done]
-      invariant if before.waits > 0 { is_waits_before(current.position, before, done) }
-
-      current.position = current.history.pop() else return false
-    }
-
-    current.notice = if moves > 1 { :took_back_waits(moves) } else { :nothing }
-    true
-  })
-
+  is_undone = @progress[@ride_index].edit_value(current => current.undo(reach))
   if is_undone { @stop_animating() }
 }
 
