@@ -2,8 +2,8 @@
 // about drawing or keys.
 import ./carousel { Plume }
 import ./game { Game, Move, Refusal }
-import ./hint
-import ./history { History, Position, Rewind, moves_undone, shortest_rewind }
+import ./hint { Hint, moves_undone }
+import ./history { History, Position }
 import ./ride_question { Digit, RideQuestion }
 import ./rides { Ride, RideIndex, ride_count }
 import ./scene { Scene }
@@ -14,16 +14,13 @@ const frames_per_cheer = 60
 // How far undo goes if the latest move is a wait.
 pub type Reach = one_wait | run_of_waits
 
-// What a hint tells the player to do.
-pub type Instruction = play(Move) | undo(Rewind)
-
 // What came of the latest key.
 pub type Notice =
   | nothing
   | refused(Refusal)
   | gathered(Plume)
   | pulled(Size)
-  | hinted(Instruction)
+  | hinted(Hint)
   | restarted
   | took_back_waits(Size)
 
@@ -91,6 +88,11 @@ fn Progress.undo(edit self, reach: Reach) -> Bool {
 
   @notice = if moves > 1 { :took_back_waits(moves) } else { :nothing }
   true
+}
+
+fn Progress.find_hint(edit self) {
+  trail = @history.list() + [@position]
+  @notice = :hinted(hint.find(trail) else panic("every ride can be won from its start"))
 }
 
 // The event loop copies the session for each key and frame, and shouldn't copy every ride with it.
@@ -254,9 +256,6 @@ pub fn App.play(edit self, move: Move) {
     @position().waits == if move is :wait { old @position().waits + 1 } else { 0 }
   }
 
-  // A hint never outlasts the position that it was for.
-  claim @notice() is not :hinted(_)
-
   // A star is earned by winning its ride, and is never lost.
   claim every index: RideIndex {
     @has_won[index]
@@ -339,16 +338,7 @@ pub fn App.ask_for_hint(edit self) {
   claim if old @notice() is :hinted(_) { hint.find never called and self == old self }
 
   if @game().outcome() is :won or @notice() is :hinted(_) { return }
-  earlier = @progress[@ride_index].history.list()
-  games = earlier.map(position => position.game)
-  found = hint.find(games, @game()) else panic("every ride can be won from its start")
-  instruction: Instruction = match found {
-    :play(move) => :play(move)
-    // The last press may take back more waits than it has to, but she can wait those again.
-    :undo(moves) => :undo(shortest_rewind(earlier + [@position()], moves))
-  }
-
-  @progress[@ride_index].edit_value(current => { current.notice = :hinted(instruction) })
+  @progress[@ride_index].edit_value(current => current.find_hint())
 }
 
 pub fn App.is_animating(self) -> Bool { @frames_left > 0 or @cheer_frames_left > 0 }

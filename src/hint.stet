@@ -2,10 +2,13 @@
 import ./carousel { place_count }
 import ./game { Game, Move }
 import ./gears { ring_count }
+import ./history { Position }
 
-pub type Hint =
-  | play(Move)
-  | undo(Size)  // The ride can't be won without taking back this many moves.
+// The move to make, or how far to go back if there's no winning from here.
+pub type Hint = play(Move) | undo(Rewind)
+
+// Some presses of u, and the moves that they take back between them.
+pub data Rewind { presses: Size, moves: Size }
 
 pub const all_moves: List<Move> = [
   :pull,
@@ -16,27 +19,55 @@ pub const all_moves: List<Move> = [
   :wait,
 ]
 
-// The first move of a win, and how many of that win's moves aren't waits.
-data Choice { move: Move, effort: Size }
+// The first move of a win, and what that win scores from here on.
+data Choice { move: Move, score: Size }
 
 // A Search is for one ride, since a position's key leaves out what never changes.
 type Search { known: Map<Int, Choice?> = Map() }
 
-// `history` has the positions before `current`, oldest first. Returns none if the ride is won
-// already, or never could be.
-pub fn find(history: [Game], current: Game) -> Hint? {
-  if current.outcome() is :won { return none }
+// `trail` has each position that undo can go back to, oldest first, and then the one that she's in.
+// Returns none if the ride is won already, or never could be.
+pub fn find(trail: [Position]) -> Hint? {
+  require not trail.is_empty()
+
+  latest = trail.size - 1
+  if trail[latest].game.outcome() is :won { return none }
 
   var search = Search {}
-  if search.best_choice(current) is some(choice) { return :play(choice.move) }
-  for index, earlier in reverse history {
-    if search.best_choice(earlier) is not none { return :undo(history.size - index) }
+  for index, position in reverse trail {
+    choice = search.best_choice(position.game) else continue
+    if index == latest { return :play(choice.move) }
+
+    // The last press may take back more waits than it has to, but she can wait those again.
+    return :undo(shortest_rewind(trail, latest - index))
   }
 
   none
 }
 
-// Prefers the win that takes the least effort, so that hints don't wander about to use up the tune.
+// The fewest presses that go back at least `needed` moves from the last position of `trail`.
+fn shortest_rewind(trail: [Position], needed: Size) -> Rewind {
+  claim result.moves == moves_undone(trail, result.presses) and result.moves >= needed
+  claim result.presses == 0 or moves_undone(trail, result.presses - 1) < needed
+
+  var presses: Size = 0, moves: Size = 0
+  while moves < needed {
+    moves += trail[trail.size - 1 - moves].moves_per_press()
+    presses += 1
+  }
+
+  Rewind { presses, moves }
+}
+
+// Each press takes back the waits that led to a position, or else one move.
+pub spec fn moves_undone(trail: [Position], presses: Int) -> Int {
+  if presses <= 0 { return 0 }
+  earlier = moves_undone(trail, presses - 1)
+  position = trail.get(trail.size - 1 - earlier) else return earlier
+  earlier + if position.waits > 0 { position.waits } else { 1 }
+}
+
+// Prefers the win that has the lowest score, so that hints don't wander about to use up the tune.
 fn Search.best_choice(edit self, position: Game) -> Choice? {
   // Each plume takes a beat to gather.
   if position.beats_left < max(position.missing.size, 1) { return none }
@@ -48,18 +79,18 @@ fn Search.best_choice(edit self, position: Game) -> Choice? {
   for move in all_moves {
     var next = copy position
     if next.play(move) is not none { continue }
-    rest = @effort_to_win(next) else continue
-    effort = if move is :wait { rest } else { rest + 1 }
-    if best is some(earlier) and earlier.effort <= effort { continue }
-    best = Choice { move, effort }
+    rest = @score_to_win(next) else continue
+    score = if move is :wait { rest } else { rest + 1 }
+    if best is some(earlier) and earlier.score <= score { continue }
+    best = Choice { move, score }
   }
 
   @known[key] = best
   best
 }
 
-fn Search.effort_to_win(edit self, position: Game) -> Size? {
-  if position.outcome() is :won { 0 } else { @best_choice(position)?.effort }
+fn Search.score_to_win(edit self, position: Game) -> Size? {
+  if position.outcome() is :won { 0 } else { @best_choice(position)?.score }
 }
 
 // Packs all that can differ between two unfinished positions of one ride.

@@ -25,6 +25,14 @@ fn new_game(beats: Size) -> Game {
   )
 }
 
+// None of these positions counts a wait, so each takes one press of u.
+fn hint_after(earlier: [Game], current: Game) -> Hint? {
+  find((earlier + [current]).map(position => Position { game: position }))
+}
+
+// The hint at a position that has nothing to take back.
+pub fn hint_at(position: Game) -> Hint? { hint_after([], position) }
+
 // Tries every line of play, and remembers nothing.
 fn can_win(position: Game) -> Bool {
   if position.outcome() is not :playing { return position.outcome() is :won }
@@ -34,11 +42,11 @@ fn can_win(position: Game) -> Bool {
 test "following hints wins, and then there are no more" {
   var position = new_game(7)
   expect can_win(position)
-  while find([], position) is some(:play(move)) { expect position.play(move) is none }
-  expect position.outcome() == :won and find([], position) is none
+  while hint_at(position) is some(:play(move)) { expect position.play(move) is none }
+  expect position.outcome() == :won and hint_at(position) is none
 }
 
-test "a tune that's too short has no hint" { expect find([], new_game(2)) is none }
+test "a tune that's too short has no hint" { expect hint_at(new_game(2)) is none }
 
 test "a hint keeps a win in reach, or goes back no further than it has to" (
   hinted: u8,
@@ -48,7 +56,7 @@ test "a hint keeps a win in reach, or goes back no further than it has to" (
 
   // Random moves alone never get as far as a win.
   for _ in 0..hinted % 8 {
-    some(:play(move)) = find(history, position) else panic("the hints lost the win")
+    some(:play(move)) = hint_after(history, position) else panic("the hints lost the win")
     history.push(position)
     expect position.play(move) is none
   }
@@ -58,10 +66,10 @@ test "a hint keeps a win in reach, or goes back no further than it has to" (
     if position.play(move) is none { history.push(before) }
   }
 
-  match find(history, position) {
+  match hint_after(history, position) {
     none => expect position.outcome() == :won
     some(:play(move)) => expect position.play(move) is none and can_win(position)
-    some(:undo(count)) => {
+    some(:undo(Rewind { moves: count, .. })) => {
       at = history.size - count
       expect can_win(history[at]) and not history[at + 1..].any(can_win) and not can_win(position)
     }
@@ -69,54 +77,54 @@ test "a hint keeps a win in reach, or goes back no further than it has to" (
 }
 
 // The fewest steps and pulls that win from each position. One that can't be won is left out.
-type Efforts = Map<Game, Size>
+type Scores = Map<Game, Size>
 
 // Works back from the end of the tune.
-fn efforts_for(positions: [Game]) -> Efforts {
-  var efforts = Efforts()
+fn scores_for(positions: [Game]) -> Scores {
+  var scores = Scores()
   for position in reverse positions {
-    if position.outcome() is :won { efforts[position] = 0 }
-    if winning_choices(position, efforts).map(choice => choice.effort).min() is some(least) {
-      efforts[position] = least
+    if position.outcome() is :won { scores[position] = 0 }
+    if winning_choices(position, scores).map(choice => choice.score).min() is some(least) {
+      scores[position] = least
     }
   }
 
-  efforts
+  scores
 }
 
-fn winning_choices(position: Game, efforts: Efforts) -> List<Choice> {
+fn winning_choices(position: Game, scores: Scores) -> List<Choice> {
   successors(position).filter_map(((move, next)) => {
-    rest = try efforts.get(next)
-    Choice { move, effort: if move is :step(_) | :pull { rest + 1 } else { rest } }
+    rest = try scores.get(next)
+    Choice { move, score: if move is :step(_) | :pull { rest + 1 } else { rest } }
   })
 }
 
-// Holds the search to the table of efforts at every position, and then follows the hints. Returns
+// Holds the search to the table of scores at every position, and then follows the hints. Returns
 // the fewest steps and pulls that win from the start.
 fn check_every_position(start: Game) -> Size? {
   positions = reachable(start)
-  efforts = efforts_for(positions)
+  scores = scores_for(positions)
   var search = Search {}
   for position in positions {
     if position.outcome() is not :playing { continue }
     choice = search.best_choice(position)
-    expect choice?.effort == efforts.get(position)
-    if choice is some(chosen) { expect winning_choices(position, efforts).has(chosen) }
+    expect choice?.score == scores.get(position)
+    if choice is some(chosen) { expect winning_choices(position, scores).has(chosen) }
   }
 
-  expect effort_by_hints(start) == efforts.get(start)
-  efforts.get(start)
+  expect score_by_hints(start) == scores.get(start)
+  scores.get(start)
 }
 
 // The steps and pulls of a player who follows the hints, or none if that doesn't win.
-fn effort_by_hints(start: Game) -> Size? {
-  var position = copy start, effort: Size = 0
-  while find([], position) is some(:play(move)) {
+fn score_by_hints(start: Game) -> Size? {
+  var position = copy start, score: Size = 0
+  while hint_at(position) is some(:play(move)) {
     expect position.play(move) is none
-    if move is not :wait { effort += 1 }
+    if move is not :wait { score += 1 }
   }
 
-  if position.outcome() is :won { effort } else { none }
+  if position.outcome() is :won { score } else { none }
 }
 
 test "at every position of every ride, a hint begins a win with the fewest steps and pulls" {
@@ -143,7 +151,7 @@ fn random_ride(paces: Paces, edit rng: random.Rng) -> Game {
   Game.new(plan, paces, levers, 7)
 }
 
-test "on a random ride, a hint takes the least effort, or goes back the fewest moves" (
+test "on a random ride, a hint leads to the lowest score, or goes back the fewest moves" (
   paces: Paces,
   seed: u64,
   moves: List<Move>,
@@ -152,19 +160,20 @@ test "on a random ride, a hint takes the least effort, or goes back the fewest m
   start = random_ride(paces, edit rng)
   _ = check_every_position(start)
 
-  efforts = efforts_for(reachable(start))
+  scores = scores_for(reachable(start))
   var history = List<Game>(), position = copy start
   for move in moves {
     before = position
     if position.play(move) is not none { continue }
     history.push(before)
 
-    last_chance = (history + [position]).find_last_where(earlier => efforts.has(earlier))
-    match find(history, position) {
+    last_chance = (history + [position]).find_last_where(earlier => scores.has(earlier))
+    match hint_after(history, position) {
       none => expect position.outcome() == :won or last_chance is none
-      some(:undo(count)) => expect count > 0 and last_chance == history.size - count
-      some(:play(hinted)) => expect winning_choices(position, efforts).any(choice => {
-        choice.move == hinted and choice.effort == efforts.get(position)
+      some(:undo(Rewind { moves: count, .. })) =>
+        expect count > 0 and last_chance == history.size - count
+      some(:play(hinted)) => expect winning_choices(position, scores).any(choice => {
+        choice.move == hinted and choice.score == scores.get(position)
       })
     }
   }

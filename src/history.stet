@@ -17,31 +17,6 @@ pub data Position {
 // How many moves one press of u takes back from here.
 pub fn Position.moves_per_press(self) -> Size { max(@waits, 1) }
 
-// Some presses of u, and the moves that they take back between them.
-pub data Rewind { presses: Size, moves: Size }
-
-// The fewest presses that go back at least `needed` moves from the last position of `trail`.
-pub fn shortest_rewind(trail: [Position], needed: Size) -> Rewind {
-  claim result.moves == moves_undone(trail, result.presses) and result.moves >= needed
-  claim result.presses == 0 or moves_undone(trail, result.presses - 1) < needed
-
-  var presses: Size = 0, moves: Size = 0
-  while moves < needed {
-    moves += trail[trail.size - 1 - moves].moves_per_press()
-    presses += 1
-  }
-
-  Rewind { presses, moves }
-}
-
-// Each press takes back the waits that led to a position, or else one move.
-pub spec fn moves_undone(trail: [Position], presses: Int) -> Int {
-  if presses <= 0 { return 0 }
-  earlier = moves_undone(trail, presses - 1)
-  position = trail.get(trail.size - 1 - earlier) else return earlier
-  earlier + if position.waits > 0 { position.waits } else { 1 }
-}
-
 pub type History { older: Frozen<List<Position>>, recent: List<Position> }
 
 pub fn History.new() -> History { History { older: Frozen.of([]), recent: [] } }

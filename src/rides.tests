@@ -19,7 +19,7 @@ test "a plan has one ostrich, one lead horse, a place for each lever and no plum
 test "every ride is won by following the hints" {
   set_time_limit(120s)
   var position = named[each(0..named_count)].start()
-  while hint.find([], position) is some(:play(move)) { expect position.play(move) is none }
+  while hint.hint_at(position) is some(:play(move)) { expect position.play(move) is none }
   expect position.outcome() == :won
 }
 
@@ -29,7 +29,7 @@ test "a ride that has levers can't be won without them" {
     for mark in ["A", "B", "C", "D", "E"] { line = line.replace(mark, ".") }
   }
 
-  expect hint.find([], ride.start()) is none
+  expect hint.hint_at(ride.start()) is none
 }
 
 type Feat = swing | leap | pull | jam | shared_ring | win_inside | win_outside

@@ -1,9 +1,9 @@
 // What the game says to the player.
-import ./app { App, Instruction }
+import ./app { App }
 import ./carousel { Obstacle }
 import ./game { Game, Move, Refusal }
 import ./gears { Amount, Clash, Demand, Gear }
-import ./history { Rewind }
+import ./hint { Hint, Rewind }
 import ./look { lever_name }
 import ./ride_question { RideQuestion }
 import ./rides { named_count }
@@ -13,7 +13,7 @@ pub fn message(app: App) -> Text {
 
   match app.notice() {
     :refused(refusal) => refusal_text(app, refusal)
-    :hinted(advice) => "The organ whispers: {hint_text(advice)}"
+    :hinted(found) => "The organ whispers: {hint_text(found)}"
     _ if app.game().outcome() is not :playing => ending(app)
     :gathered(plume) => "She tucks in her {plume.name} plume. {goal(app.game())}"
     :pulled(lever) => pulled_text(app.game(), lever)
@@ -89,8 +89,8 @@ fn pulled_text(position: Game, index: Size) -> Text {
   "Clunk! Gear {lever_name(index)} {verb}, and ring {ring + 1} turns {amount} on each beat."
 }
 
-fn hint_text(advice: Instruction) -> Text {
-  match advice {
+fn hint_text(found: Hint) -> Text {
+  match found {
     :play(move) => "you can still win. {move_text(move)}."
     :undo(rewind) => "there's no winning from here. {rewind_text(rewind)}."
   }

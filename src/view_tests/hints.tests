@@ -76,7 +76,7 @@ fn undo_keys(shown: Str) -> Text {
 
 // hint.tests checks this answer at every position of every ride.
 fn can_win(position: Game) -> Bool {
-  position.outcome() is :won or hint.find([], position) is not none
+  position.outcome() is :won or hint.hint_at(position) is not none
 }
 
 // If the ride can't be won, the hint in this frame asks for just enough presses of u, and says how
