@@ -4,8 +4,9 @@ import ./carousel { Plume }
 import ./game { Game, Move, Refusal }
 import ./hint { Hint, moves_undone }
 import ./history { History, Position }
+import ./ride { Ride }
 import ./ride_question { Digit, RideQuestion }
-import ./rides { Ride, RideIndex, ride_count }
+import ./rides { RideIndex, ride_count }
 import ./scene { Scene }
 
 const frames_per_turn = 12

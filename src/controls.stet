@@ -1,7 +1,7 @@
 // What each key does on each screen, and the timer that moves the rings.
 import extra/term_ui as ui
 import ./app { App }
-import ./rides { named_count }
+import ./named
 
 const frame_time = 30ms
 
@@ -60,7 +60,7 @@ fn handle_help_keys(edit app: App) {
 }
 
 fn handle_choosing_keys(edit app: App) {
-  for index in 0..named_count {
+  for index in 0..named.count {
     if is_typed(Char('1' + u8(index))) { app.board(index) }
   }
 

@@ -5,7 +5,7 @@
 import random { Rng }
 import ./carousel { Plan, place_count }
 import ./gears { Drive, Gear, Lever, Paces, Ring, ring_count }
-import ./rides { Tune }
+import ./ride { Tune }
 
 pub const first_number = 100
 pub const last_number = 399

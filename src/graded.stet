@@ -1,6 +1,6 @@
 // Rides 100 to 399. They're drafted when the program is built, so opening one costs nothing.
 import ./designer
-import ./rides { Ride }
+import ./ride { Ride }
 
 // A line for each ride, with its number, the attempt that was chosen and its par.
 // tools/choose_rides prints it.

@@ -6,6 +6,7 @@ import ./carousel { Spot, Tile, place_count }
 import ./explore
 import ./game { Game }
 import ./gears { ring_count }
+import ./rides
 import ./sketch
 
 test "each ride has its grade's beats, plumes, levers and par" {

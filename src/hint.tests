@@ -3,7 +3,7 @@ import ./carousel { Plan }
 import ./explore { reachable, successors }
 import ./gears { Gear, Lever, Paces }
 import ./graded
-import ./rides
+import ./named
 
 // The lead horse is faster than the ring beside him until the lever reverses him.
 const test_plan: Plan = [
@@ -129,7 +129,7 @@ fn score_by_hints(start: Game) -> Size? {
 
 test "at every position of every ride, a hint begins a win with the fewest steps and pulls" {
   set_time_limit(300s)
-  ride = rides.named[each(0..rides.named_count)]
+  ride = named.all[each(0..named.count)]
   expect check_every_position(ride.start()) == ride.par
 }
 

@@ -1,7 +1,7 @@
-import ./rides
+import ./named
 
 test "positions come back in order, however many batches they fill" {
-  ride = rides.named[0]
+  ride = named.all[0]
   positions = List.filled_by(5 * batch_size, beats => {
     Position { game: Game.new(ride.plan, ride.paces, [], beats), score: beats }
   })

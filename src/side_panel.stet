@@ -7,7 +7,8 @@ import ./carousel { Plume }
 import ./gears
 import ./layout { Panel }
 import ./look
-import ./rides { named_count }
+import ./named
+import ./rides
 import ./strip
 import ./words
 
@@ -56,7 +57,7 @@ fn title(app: App) -> Text { "{rides.number_of(app.ride_index)}. {app.ride().nam
 fn title_line(app: App) {
   index = app.ride_index
   stars = if rides.is_named(index) {
-    app.has_won[..named_count]
+    app.has_won[..named.count]
   } else {
     app.has_won[index..index + 1]
   }

@@ -1,4 +1,4 @@
-import ./rides
+import ./named
 import ./sketch
 
 test "every place has a cell of its own, inside the frame" (extra_columns: u8, extra_rows: u8) {
@@ -23,7 +23,7 @@ test "place 0 begins at the bottom, and forward from there is to the right" {
 }
 
 test "the paint around each mark is that place's own, even while the rings glide" {
-  position = rides.named[each(0, 6)].start()
+  position = named.all[each(0, 6)].start()
   shown = Scene { game: position, remaining: each(0.0, 0.3, 1.0), cheer: none }
   var frame = Frame.new((170, 84))
   draw(edit frame, shown, true)

@@ -5,8 +5,9 @@ import ./game { Game, Move, Refusal }
 import ./gears { Amount, Clash, Demand, Gear }
 import ./hint { Hint, Rewind }
 import ./look { lever_name }
+import ./named
 import ./ride_question { RideQuestion }
-import ./rides { named_count }
+import ./rides
 
 pub fn message(app: App) -> Text {
   if app.screen is :ride_question(asked) { return ride_question_text(asked) }
@@ -163,7 +164,7 @@ fn ending(app: App) -> Text {
 
 // The first of the seven after this one that hasn't been won, going round to the start if need be.
 fn next_named_ride(app: App) -> Int? {
-  has_won = app.has_won[..named_count]
+  has_won = app.has_won[..named.count]
   later = has_won[app.ride_index..].find(false).map(steps => app.ride_index + steps)
   later else has_won.find(false)
 }

@@ -1,7 +1,7 @@
 // Going from ride to ride, with a digit, n, p or g, and finding each as it was left.
 import random
 import ../graded
-import ../rides
+import ../named
 import ../sketch
 import ./chooser { Chooser }
 import ./player {
@@ -60,7 +60,7 @@ test "a lost ride is kept, and its hint counts from the latest restart" {
   check_shows(lost, ["The tune is over"])
   expect screen_after("{lost}ru") == screen_after(lost)
   check_shows("{lost}ruh", ["Press u to take back 14 moves."])
-  check_shows("{lost}ruh2", [rides.named[1].advice])
+  check_shows("{lost}ruh2", [named.all[1].advice])
   expect screen_after("{lost}ruh2") == screen_after("2")
   check_shows("{lost}ruh21uh", ["14 left", "you can still win"])
   check_shows("{lost}ruh21{"\x7f".repeat(13)}h", ["13 left", "you can still win"])
@@ -112,7 +112,7 @@ test "g takes three digits, drops other keys, and shows that ride as it was left
 test "a number that's no ride is refused, and the question is asked afresh" {
   var player = Player.new()
   before = player.press("1s").text()
-  expect before.contains("13 left") and unwrapped(before).contains(rides.named[0].advice)
+  expect before.contains("13 left") and unwrapped(before).contains(named.all[0].advice)
 
   player.send("g")
   for (digits, number) in [("400", 400), ("0", 0), ("8", 8), ("99", 99), ("000", 0), ("099", 99)] {
@@ -169,7 +169,7 @@ test "however rides are chosen, each keeps its own positions and scores" (seed: 
     frame = player.frame()
     is_for_ride = chooser.press(key)
     number = chooser.number
-    ride = if number <= 7 { rides.named[number - 1] } else { graded.all[number - 100] }
+    ride = if number <= 7 { named.all[number - 1] } else { graded.all[number - 100] }
     edit trail = trails.get_or_insert(number, Trail.new(ride))
     if is_for_ride { trail.follow(key) }
 

@@ -1,6 +1,7 @@
 // What the game says of levers, refusals, plumes, wins and losses.
 import random
-import ../rides { named_count }
+import ../named
+import ../rides
 import ../sketch
 import ./player {
   NamedIndex, Player, check_shows, random_keys, screen_after, unwrapped, winning_keys, words_after,
@@ -80,7 +81,7 @@ test "a plume is announced, and leaves the floor" {
 }
 
 test "once she has every plume, the message says whether she's on gold, or if there's any" {
-  index = each(0..named_count)
+  index = each(0..named.count)
   var player = Player.new()
   for key in "{index + 1}{winning_keys[index]}".chars {
     shown = unwrapped(player.press("{key}").text())
@@ -114,7 +115,7 @@ test "while plumes are missing, the advice is given just if the gears are as the
 ) {
   set_time_limit(120s)
   var rng = random.new(seed)
-  ride = rides.named[index]
+  ride = named.all[index]
   strays = random_keys(edit rng, "wasd \ru", 6)
   route = winning_keys[index]
   for followed in 0..route.size {

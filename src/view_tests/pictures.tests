@@ -3,7 +3,7 @@ import random
 import extra/tui { Frame }
 import ../game { Game }
 import ../look
-import ../rides { named_count }
+import ../named
 import ../sketch
 import ./player { NamedIndex, Player, part_of_a_win, random_keys, screen_after, winning_keys }
 
@@ -38,7 +38,7 @@ fn check_pictures(frame: Frame, position: Game) {
 }
 
 test "the map and the wheel show the game after each move of a win" {
-  index = each(0..named_count)
+  index = each(0..named.count)
   var player = Player.new()
   for key in "{index + 1}{winning_keys[index]}".chars {
     frame = player.press("{key}")

@@ -3,7 +3,7 @@ import random
 import extra/term_ui as ui
 import extra/tui { Frame }
 import ../app { App }
-import ../rides { named_count }
+import ../named
 import ../view
 
 // A fresh program in a window of its own.
@@ -60,9 +60,9 @@ pub fn check_shows(keys: Str, phrases: [Str]) {
   for phrase in phrases { expect shown.contains(phrase) }
 }
 
-pub type NamedIndex = Int where 0 <= it < named_count
+pub type NamedIndex = Int where 0 <= it < named.count
 
-pub const winning_keys: [Text; named_count] = [
+pub const winning_keys: [Text; named.count] = [
   "sss   ssa     ",
   "a swa sa s s    ",
   "ss s   w \rdd sss",

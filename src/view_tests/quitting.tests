@@ -1,7 +1,8 @@
 // When q asks first, and what its question does with each key.
 import random
 import extra/term_ui as ui
-import ../rides { named_count }
+import ../named
+import ../rides
 import ./player {
   Player, effect_of, random_keys, screen_after, single_keys, unwrapped, winning_keys, words_after,
 }
@@ -50,9 +51,9 @@ test "q quits at once with nothing to lose, and asks if any ride has something t
 fn wander(edit player: Player, edit rng: random.Rng) -> Bool {
   var trails = Map<Int, Trail>(), has_star = false
   for _ in 0..rng.below(4) {
-    index = rng.below(if rng.below(4) == 0 { named_count } else { rides.ride_count })
+    index = rng.below(if rng.below(4) == 0 { named.count } else { rides.ride_count })
     var keys = random_keys(edit rng, "wasd \rru\x7f", rng.below(5))
-    if index < named_count { keys = "{winning_keys[index]}{"u".repeat(28)}{keys}" }
+    if index < named.count { keys = "{winning_keys[index]}{"u".repeat(28)}{keys}" }
     player.send("g{rides.number_of(index)}\r{keys}")
 
     edit trail = trails.get_or_insert(index, Trail.new(rides.all[index]))

@@ -1,6 +1,6 @@
 // A plain model of one ride's moves, restarts and undos. It shares no code with the app's.
 import ../game { Game, Move }
-import ../rides { Ride }
+import ../ride { Ride }
 
 // A position, and the moves that led to it from the ride's start.
 pub data Stop { game: Game, moves: List<Move> = [] }

@@ -1,6 +1,7 @@
 // Undo and restarts: what each press takes back, and what the game says of that.
 import random
-import ../rides { named_count }
+import ../named
+import ../rides
 import ../words
 import ./player {
   NamedIndex, Player, check_shows, random_keys, screen_after, winning_keys, words_after,
@@ -18,7 +19,7 @@ test "u takes back a move, and r all of them" {
   expect screen_after("sdu") == screen_after("s")
   expect screen_after("sduuu") == screen_after("")
   expect words_after("2s r")
-    == words_after("2").replace(rides.named[1].advice, "Back to the start. Press u to undo that.")
+    == words_after("2").replace(named.all[1].advice, "Back to the start. Press u to undo that.")
 }
 
 test "u takes back a restart, and a second r adds nothing to take back" {
@@ -147,7 +148,7 @@ test "whatever a message says that u will take back, u takes back just that" (se
   var player = Player.new((40 + rng.below(43), 14))
 
   // Part of a win can gather every plume, and so lead to the other kinds of loss.
-  index = each(0..named_count)
+  index = each(0..named.count)
   route = winning_keys[index]
   var keys: Text = route[..route.size - rng.below(9)]
   keys.add(random_keys(edit rng, " wasd", 3) + " ".repeat(route.size))
@@ -189,7 +190,7 @@ test "any undo that leaves her on a lever says what it does, at any width" (seed
   var player = Player.new((40 + rng.below(43), 14))
 
   // On a ride with levers, this follows a win to just before one of its pulls.
-  index = each(2..named_count)
+  index = each(2..named.count)
   legs = winning_keys[index].split('\r').list()
   player.send("{index + 1}{legs[..1 + rng.below(legs.size - 1)].join("\r")}")
   for _ in 0..6 {
@@ -231,13 +232,13 @@ test "whatever is pressed, each ride keeps every position that u hasn't taken ba
 ) {
   var rng = random.new(seed)
   route = winning_keys[first]
-  second = rng.below(named_count)
+  second = rng.below(named.count)
   typed = route[..rng.below(route.size + 1)]
     + random_keys(edit rng, "wasd \rurr{first + 1}{second + 1}", 24)
   undos = "u".repeat(typed.size)
 
   var player = Player.new((40, 14))
-  var trails = rides.named.map(ride => Trail.new(ride)), shown = 0
+  var trails = named.all.map(ride => Trail.new(ride)), shown = 0
   for key in "{first + 1}{typed}{second + 1}{undos}{first + 1}{undos}".chars {
     player.send("{key}")
     frame = player.frame()

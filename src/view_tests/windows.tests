@@ -2,7 +2,7 @@
 import random
 import ../game { Game }
 import ../graded
-import ../rides { named_count }
+import ../named
 import ../sketch
 import ./player { Player, random_keys, screen_after, unwrapped, winning_keys, words_after }
 import ./readouts {
@@ -37,15 +37,14 @@ test "the longest messages aren't cut short on a narrow terminal" {
   size = each((80, 24), (60, 24), (40, 24))
   expect words_after("5aaaaaa s\r", size).contains("It can't do both.")
   expect words_after("sss   ssa    d", size).contains("or r to ride again.")
-  for index, ride in rides.named {
+  for index, ride in named.all {
     expect words_after("{index + 1}", size).contains(ride.advice)
   }
 }
 
 test "a long message doesn't push the outer rings off a small screen" {
   screen = screen_after("6", (40, 14))
-  expect screen.contains("@")
-    and screen.contains(sketch.map_rows(rides.named[5].start()).join("\n"))
+  expect screen.contains("@") and screen.contains(sketch.map_rows(named.all[5].start()).join("\n"))
 }
 
 test "the last ride's advice warns of jams, and is whole at 40 by 14" {
@@ -117,7 +116,7 @@ test "a jam on each Grand ride is explained in full on a short screen" {
 
 // These are the narrowest screens that give a message four, three and two rows.
 test "all that's said on the way to a win fits on a short screen" {
-  index = each(0..named_count)
+  index = each(0..named.count)
   var player = Player.new((each(40, 60, 80), 14))
   for key in "{index + 1}{winning_keys[index]}".chars {
     frame = player.press("{key}")

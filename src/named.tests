@@ -1,4 +1,6 @@
+import ./carousel
 import ./explore
+import ./game { Game }
 import ./hint
 
 fn marks_in(ride: Ride, mark: u8) -> Int {
@@ -6,7 +8,7 @@ fn marks_in(ride: Ride, mark: u8) -> Int {
 }
 
 test "a plan has one ostrich, one lead horse, a place for each lever and no plume twice" {
-  ride = named[each(0..named_count)]
+  ride = all[each(0..count)]
   expect marks_in(ride, '@') == 1 and marks_in(ride, 'H') == 1
   for index, mark in "ABCDE".bytes {
     expect marks_in(ride, mark) == if index < ride.levers.size { 1 } else { 0 }
@@ -18,13 +20,13 @@ test "a plan has one ostrich, one lead horse, a place for each lever and no plum
 
 test "every ride is won by following the hints" {
   set_time_limit(120s)
-  var position = named[each(0..named_count)].start()
+  var position = all[each(0..count)].start()
   while hint.hint_at(position) is some(:play(move)) { expect position.play(move) is none }
   expect position.outcome() == :won
 }
 
 test "a ride that has levers can't be won without them" {
-  var ride = copy named[each(2..named_count)]
+  var ride = copy all[each(2..count)]
   for edit line in ride.plan {
     for mark in ["A", "B", "C", "D", "E"] { line = line.replace(mark, ".") }
   }
@@ -69,10 +71,10 @@ fn steps_over(position: Game, tile: carousel.Tile) -> Bool {
 
 test "what a ride's advice says can happen does, in some position that she can reach" {
   set_time_limit(120s)
-  index = each(0..named_count)
-  positions = explore.reachable(named[index].start())
+  index = each(0..count)
+  positions = explore.reachable(all[index].start())
   broken = promises.filter(((phrase, feat)) => {
-    named[index].advice.lower_ascii().contains(phrase)
+    all[index].advice.lower_ascii().contains(phrase)
       and not positions.any(position => happens_at(position, feat))
   })
 
