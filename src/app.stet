@@ -278,7 +278,7 @@ pub fn App.play(edit self, move: Move) {
 
 pub fn App.restart(edit self) {
   // Like a move, a restart leaves the position before it for undo to bring back.
-  claim if old @game().beats_left == @ride().tune.size {
+  claim if old @game().beats_left == @ride().design.tune.size {
     self == old self
   } else {
     @game() == @ride().start()

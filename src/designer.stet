@@ -5,7 +5,7 @@
 import random { Rng }
 import ./carousel { Plan, place_count }
 import ./gears { Drive, Gear, Lever, Paces, Ring, ring_count }
-import ./ride { Tune }
+import ./ride { Design, Tune }
 
 pub const first_number = 100
 pub const last_number = 399
@@ -27,9 +27,7 @@ pub table grade_of(number: Number) -> Grade {
   else      => :grand
 }
 
-pub data Draft { tune: Tune, paces: Paces, levers: List<Lever>, plan: Plan }
-
-pub fn draft(number: Number, attempt: Size) -> Draft {
+pub fn draft(number: Number, attempt: Size) -> Design {
   var rng = random.stream(number, attempt)
   grade = grade_of(number)
   tune = draw_tune(edit rng, draw_count(edit rng, grade.beats))
@@ -41,7 +39,7 @@ pub fn draft(number: Number, attempt: Size) -> Draft {
   for edit pace in paces { pace = one_of(edit rng, [1, 1, 1, 2, 2, 2, 3, 3, 4]) }
   levers = draw_levers(edit rng, lever_count)
   pieces = "@{"1234"[..plume_count]}{"ABCDE"[..lever_count]}"
-  Draft { tune, paces, levers, plan: draw_plan(edit rng, horse_ring, pieces) }
+  Design { tune, paces, levers, plan: draw_plan(edit rng, horse_ring, pieces) }
 }
 
 fn draw_count(edit rng: Rng, span: Span) -> Size { span.0 + rng.below(span.1 - span.0 + 1) }

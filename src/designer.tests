@@ -1,8 +1,6 @@
-import ./game { Game }
-
 test "any draft can be started, and has each of its pieces once" (number: Number, attempt: u32) {
   drafted = draft(number, attempt)
-  start = Game.new(drafted.plan, drafted.paces, drafted.levers, drafted.tune.size)
+  start = drafted.start()
   pieces = drafted.plan.join("").bytes.filter(mark => not "._|nh".has(mark)).sorted()
   expect pieces == "{"1234"[..start.missing.size]}@{"ABCDE"[..drafted.levers.size]}H".bytes
   expect drafted.levers.all(lever => not lever.is_engaged)

@@ -12,14 +12,10 @@ fn ride_for(line: Str) -> Ride {
   [some(number), some(attempt), some(par)] =
     line.words().map(word => word.to_int()) else panic("a chosen ride needs three numbers")
 
-  draft = designer.draft(number, attempt)
   Ride {
     name: designer.grade_of(number).title,
     advice: "Par is {par} steps and pulls. Waiting is free.",
     par,
-    tune: draft.tune,
-    paces: draft.paces,
-    levers: draft.levers,
-    plan: draft.plan,
+    design: designer.draft(number, attempt),
   }
 }

@@ -99,7 +99,8 @@ test "each grade has its lead horse on at least three rings" {
 
 // Players know these rides by their numbers. If this fails, undo what changed them.
 test "each number gives the ride that it always has" {
-  described = all.map(ride => "{ride.tune} {ride.paces} {ride.levers} {ride.plan}").join("\n")
+  designs = all.map(ride => ride.design)
+  described = designs.map(made => "{made.tune} {made.paces} {made.levers} {made.plan}").join("\n")
   expect codec.hex(sha256.sha256(described))
     == "b4c4c165da56a32af187c3d8dbf7ebbd306d79e91e3ba441eca5a1121cff4639"
 }

@@ -3,7 +3,7 @@ import ./named
 test "positions come back in order, however many batches they fill" {
   ride = named.all[0]
   positions = List.filled_by(5 * batch_size, beats => {
-    Position { game: Game.new(ride.plan, ride.paces, [], beats), score: beats }
+    Position { game: Game.new(ride.design.plan, ride.design.paces, [], beats), score: beats }
   })
 
   var history = History.new()

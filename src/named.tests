@@ -4,14 +4,14 @@ import ./game { Game }
 import ./hint
 
 fn marks_in(ride: Ride, mark: u8) -> Int {
-  ride.plan.sum(line => line.bytes.count(each => each == mark))
+  ride.design.plan.sum(line => line.bytes.count(each => each == mark))
 }
 
 test "a plan has one ostrich, one lead horse, a place for each lever and no plume twice" {
   ride = all[each(0..count)]
   expect marks_in(ride, '@') == 1 and marks_in(ride, 'H') == 1
   for index, mark in "ABCDE".bytes {
-    expect marks_in(ride, mark) == if index < ride.levers.size { 1 } else { 0 }
+    expect marks_in(ride, mark) == if index < ride.design.levers.size { 1 } else { 0 }
   }
 
   for mark in "1234".bytes { expect marks_in(ride, mark) <= 1 }
@@ -27,7 +27,7 @@ test "every ride is won by following the hints" {
 
 test "a ride that has levers can't be won without them" {
   var ride = copy all[each(2..count)]
-  for edit line in ride.plan {
+  for edit line in ride.design.plan {
     for mark in ["A", "B", "C", "D", "E"] { line = line.replace(mark, ".") }
   }
 

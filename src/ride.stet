@@ -6,16 +6,18 @@ import ./gears { Lever, Paces }
 // A note for each beat, from 1 for the lowest to 8 for the highest.
 pub type Tune = Text where it.bytes.all(note => note is '1'..='8')
 
+// All that decides how a ride plays.
+pub data Design { tune: Tune, paces: Paces, levers: List<Lever> = [], plan: Plan }
+
+pub fn Design.start(self) -> Game { Game.new(@plan, @paces, @levers, @tune.size) }
+
 pub data Ride {
   name: Text,
   // It's shown only while the levers stand as they do at the start.
   advice: Text,
   // The fewest steps and pulls that win it.
   par: Size,
-  tune: Tune,
-  paces: Paces,
-  levers: List<Lever> = [],
-  plan: Plan,
+  design: Design,
 }
 
-pub fn Ride.start(self) -> Game { Game.new(@plan, @paces, @levers, @tune.size) }
+pub fn Ride.start(self) -> Game { @design.start() }

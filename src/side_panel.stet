@@ -71,7 +71,7 @@ fn title_line(app: App) {
 
 // The notes that have been played are dimmed.
 fn tune_line(app: App) {
-  notes = app.ride().tune.bytes.map(note => note_glyphs[note - '1'])
+  notes = app.ride().design.tune.bytes.map(note => note_glyphs[note - '1'])
   played = notes.size - app.game().beats_left
   ui.row(() => {
     line([

@@ -63,7 +63,7 @@ fn situation(app: App) -> Text {
 
   if position.missing.is_empty() {
     goal(position)
-  } else if position.gearbox.levers == app.ride().levers {
+  } else if position.gearbox.levers == app.ride().design.levers {
     app.ride().advice
   } else {
     "She has {position.missing.size.with_noun("plume", "plumes")} still to find."

@@ -101,7 +101,7 @@ test "g takes three digits, drops other keys, and shows that ride as it was left
   keys.add("g24{each("\x7f", "\x08")}379urn ")
   expect typed_in(screen_after(keys)) == "237" and not screen_after(keys).contains("whispers")
   keys.add("\r")
-  beats = graded.all[137].tune.size
+  beats = graded.all[137].design.tune.size
   check_shows(keys, ["237. Geared", "{beats} left"])
   expect screen_after(keys) == screen_after("7" + "n".repeat(138))
   check_shows("{keys} ", ["237. Geared", "{beats - 1} left"])

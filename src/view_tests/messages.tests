@@ -128,7 +128,7 @@ test "while plumes are missing, the advice is given just if the gears are as the
       is_idle = player.app.notice() is :nothing
         and position.outcome() is :playing
         and position.carousel.tile_at(position.ostrich) is not :lever(_)
-      is_as_started = position.gearbox.levers == ride.levers
+      is_as_started = position.gearbox.levers == ride.design.levers
       expect shown.contains(ride.advice)
         == (is_idle and is_as_started and not position.missing.is_empty())
     }

@@ -104,8 +104,9 @@ test "on every ride, one u takes back a whole tune of waits" {
   player.send("1")
   for ride in rides.all {
     // The last wait is refused, since the tune is over.
-    frame = player.press("{" ".repeat(ride.tune.size + 1)}u")
-    expect player.app.game() == ride.start() and waits_taken_back(frame.text()) == ride.tune.size
+    frame = player.press("{" ".repeat(ride.design.tune.size + 1)}u")
+    expect player.app.game() == ride.start()
+      and waits_taken_back(frame.text()) == ride.design.tune.size
     player.send("n")
   }
 }

@@ -1,10 +1,11 @@
 // Prints src/chosen.txt: for each of rides 100 to 399, the first draft that's good enough, and its
 // par. That takes about half an hour of processor time.
 import parallel
-import /src/designer { Draft, Grade, Number, first_number, last_number }
+import /src/designer { Grade, Number, first_number, last_number }
 import /src/game { Game }
 import /src/gears { Gearbox, Lever, Ring }
 import /src/hint
+import /src/ride { Design }
 
 // No hint searches more positions than its ride has, so this keeps them all quick. Ride 7 has
 // about 890,000.
@@ -50,7 +51,7 @@ fn survey(start: Game) -> Survey? {
 }
 
 // Each way to set the levers that doesn't jam.
-fn settings_of(draft: Draft) -> List<Gearbox> {
+fn settings_of(draft: Design) -> List<Gearbox> {
   var settings = List<Gearbox>()
   for bits in 0..1 << draft.levers.size {
     levers = List.filled_by(draft.levers.size, index => {
@@ -79,7 +80,7 @@ fn has_effect(lever: Size, settings: [Gearbox]) -> Bool {
 
 // Nobody can pass the horses with fewer gears engaged than the grade has pulls, and no lever is
 // idle.
-fn has_good_gears(draft: Draft, horse_ring: Ring, grade: Grade) -> Bool {
+fn has_good_gears(draft: Design, horse_ring: Ring, grade: Grade) -> Bool {
   settings = settings_of(draft)
   fewest_pulls = settings
       .filter(gearbox => can_pass(gearbox, horse_ring))
@@ -93,8 +94,8 @@ fn has_good_gears(draft: Draft, horse_ring: Ring, grade: Grade) -> Bool {
 }
 
 // Returns none if the draft isn't good enough.
-fn par_of(draft: Draft, grade: Grade) -> Size? {
-  start = Game.new(draft.plan, draft.paces, draft.levers, draft.tune.size)
+fn par_of(draft: Design, grade: Grade) -> Size? {
+  start = draft.start()
   if not has_good_gears(draft, start.lead_horse.ring, grade) { return none }
 
   found = try survey(start)
