@@ -127,7 +127,7 @@ fn score_by_hints(start: Game) -> Size? {
   if position.outcome() is :won { score } else { none }
 }
 
-test "at every position of every ride, a hint begins a win with the fewest steps and pulls" {
+test "at every position of the seven named rides, a hint begins a win with the lowest score" {
   set_time_limit(300s)
   ride = named.all[each(0..named.count)]
   expect check_every_position(ride.start()) == ride.par

@@ -18,13 +18,6 @@ test "a plan has one ostrich, one lead horse, a place for each lever and no plum
   expect ride.start().missing.size == "1234".bytes.sum(mark => marks_in(ride, mark))
 }
 
-test "every ride is won by following the hints" {
-  set_time_limit(120s)
-  var position = all[each(0..count)].start()
-  while hint.hint_at(position) is some(:play(move)) { expect position.play(move) is none }
-  expect position.outcome() == :won
-}
-
 test "a ride that has levers can't be won without them" {
   var ride = copy all[each(2..count)]
   for edit line in ride.design.plan {

@@ -78,8 +78,10 @@ fn has_effect(lever: Size, settings: [Gearbox]) -> Bool {
   })
 }
 
-// Nobody can pass the horses with fewer gears engaged than the grade has pulls, and no lever is
-// idle.
+// Nobody can pass the horses with fewer gears engaged than the grade has pulls, and each lever
+// changes an amount in some setting of the others. She may not be able to reach that setting: no
+// pull that she can make of B on ride 356, or of A on ride 368, changes one. Those rides have their
+// numbers now, so asking more here would change what players know.
 fn has_good_gears(draft: Design, horse_ring: Ring, grade: Grade) -> Bool {
   settings = settings_of(draft)
   fewest_pulls = settings
