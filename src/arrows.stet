@@ -17,19 +17,19 @@ fn Spelled.after(self, event: Event) -> Spelled {
   }
 }
 
-// It's too late to act as the arrow, since its Esc may have closed a screen that ignores arrows.
+// Watches every key, and drops the capital that completes an arrow, so that it makes no move. It's
+// too late to act as the arrow, since its Esc may have closed a screen that ignores arrows.
 pub fn drop_slow_ones() {
-  ui.with_state(
-    "arrows",
-    "slow",
-    Spelled.nothing,
-    name => Spelled.from_name(try name.utf8()),
-    (spelled, edit name) => name.extend(spelled.name),
-    (edit spelled) => {
-      ui.intercept_keys(event => {
-        spelled = spelled.after(event)
-        spelled is :whole
-      })
-    },
-  )
+  ui.with_state("arrows", "slow", Spelled.nothing, decode, encode, (edit spelled) => {
+    ui.intercept_keys(event => {
+      spelled = spelled.after(event)
+      spelled is :whole
+    })
+  })
 }
+
+// The library keeps its state as bytes. `Spelled is Bytes` would write these two for us, but would
+// also make it a saved type, with a history to keep up, in a game that saves nothing.
+fn encode(spelled: Spelled, edit bytes: List<u8>) { bytes.extend(spelled.name) }
+
+fn decode(bytes: [u8]) -> Spelled? { Spelled.from_name(try bytes.utf8()) }
