@@ -1,6 +1,6 @@
 // What the game says to the player.
 import ./app { App }
-import ./carousel { Obstacle }
+import ./carousel { Direction, Plume }
 import ./game { Game, Move, Refusal }
 import ./gears { Amount, Clash, Demand, Gear }
 import ./hint { Hint, Rewind }
@@ -15,8 +15,8 @@ pub fn message(app: App) -> Text {
   match app.notice() {
     :refused(refusal) => refusal_text(app, refusal)
     :hinted(found) => "The organ whispers: {hint_text(found)}"
-    _ if app.game().outcome() is not :playing => ending(app)
-    :gathered(plume) => "She tucks in her {plume.name} plume. {goal(app.game())}"
+    _ if app.game().outcome() is not :playing => ending_text(app)
+    :gathered(plume) => gathered_text(app.game(), plume)
     :pulled(lever) => pulled_text(app.game(), lever)
     :restarted => "Back to the start. Press u to undo that."
     :took_back_waits(count) => took_back_text(app.game(), count)
@@ -62,7 +62,7 @@ fn situation(app: App) -> Text {
   if lever_text(position) is some(description) { return description }
 
   if position.missing.is_empty() {
-    goal(position)
+    gold_text(position)
   } else if position.gearbox.levers == app.ride().design.levers {
     app.ride().advice
   } else {
@@ -70,10 +70,15 @@ fn situation(app: App) -> Text {
   }
 }
 
-fn goal(position: Game) -> Text {
-  if not position.missing.is_empty() {
-    "{position.missing.size} more to find."
-  } else if position.is_winning_spot(position.ostrich) {
+fn gathered_text(position: Game, plume: Plume) -> Text {
+  missing = position.missing.size
+  next = if missing > 0 { "{missing} more to find." } else { gold_text(position) }
+  "She tucks in her {plume.name} plume. {next}"
+}
+
+// What's left to do once she has every plume.
+fn gold_text(position: Game) -> Text {
+  if position.is_winning_spot(position.ostrich) {
     "Hold on! From here she'll pass the lead horse on the very last beat."
   } else if position.has_winning_footing() {
     "She has every plume. Now be on a gold place as the tune ends."
@@ -116,20 +121,22 @@ table move_text(move: Move) -> Str {
 
 fn refusal_text(app: App, refusal: Refusal) -> Text {
   match refusal {
-    :blocked(direction, obstacle) =>
-      obstacle_text(obstacle, app.game().can_step_after_waiting(direction))
+    :blocked(_, :hub) => "That way is the hub, and all its teeth."
+    :blocked(_, :rim) => "That way is off the carousel altogether."
+    :blocked(_, :horse) => "A horse is in the way, and he's bolted down."
+    :blocked(direction, :gap) => gap_text(app.game(), direction)
     :jammed(clash) => clash_text(app.game(), clash)
     :no_lever => "There's no lever here to pull."
-    :tune_over => ending(app)
+    :tune_over => ending_text(app)
   }
 }
 
-table obstacle_text(obstacle: Obstacle, would_waiting_help: Bool) -> Str {
-  :hub   | _     => "That way is the hub, and all its teeth."
-  :rim   | _     => "That way is off the carousel altogether."
-  :gap   | true  => "She'd land in a gap. Go another way, or press Space to let the rings turn."
-  :gap   | false => "She'd land in a gap, and waiting won't help. Go another way."
-  :horse | _     => "A horse is in the way, and he's bolted down."
+fn gap_text(position: Game, direction: Direction) -> Text {
+  if position.can_step_after_waiting(direction) {
+    "She'd land in a gap. Go another way, or press Space to let the rings turn."
+  } else {
+    "She'd land in a gap, and waiting won't help. Go another way."
+  }
 }
 
 fn clash_text(position: Game, clash: Clash) -> Text {
@@ -143,13 +150,11 @@ fn demand_text(position: Game, demand: Demand, ring: Str) -> Text {
   "gear {lever_name(demand.lever)} would turn {ring} by {signed(demand.amount)} ({drive_text(gear)})"
 }
 
-fn ending(app: App) -> Text {
-  if app.game().outcome() is :lost {
-    count = app.moves_per_press()
-    undone = if count > 1 { "{count} waits, Backspace for one" } else { "a move" }
-    return "{loss_text(app.game())} Press u to take back {undone}, or r to ride again."
-  }
+fn ending_text(app: App) -> Text {
+  if app.game().outcome() is :won { win_text(app) } else { loss_text(app) }
+}
 
+fn win_text(app: App) -> Text {
   next = if not rides.is_named(app.ride_index) {
     "Press n for another ride."
   } else if next_named_ride(app) is some(index) {
@@ -169,7 +174,13 @@ fn next_named_ride(app: App) -> Int? {
   later else has_won.find(false)
 }
 
-fn loss_text(position: Game) -> Text {
+fn loss_text(app: App) -> Text {
+  count = app.moves_per_press()
+  undone = if count > 1 { "{count} waits, Backspace for one" } else { "a move" }
+  "{reason_for_loss(app.game())} Press u to take back {undone}, or r to ride again."
+}
+
+fn reason_for_loss(position: Game) -> Text {
   if not position.missing.is_empty() {
     "The tune is over, and she's still short of {position.missing.size.with_noun("plume", "plumes")}."
   } else if (position.ostrich.ring - position.lead_horse.ring).abs() != 1 {
