@@ -2,7 +2,7 @@
 import ./carousel {
   Carousel, Direction, Obstacle, Plan, Plume, Spot, find_mark, is_turned, place_count,
 }
-import ./gears { Amounts, Clash, Gearbox, Lever, Paces, is_true, obeys, ring_count, thrown }
+import ./gears { Amounts, Clash, Gearbox, Lever, Paces, is_real_clash, obeys, ring_count, thrown }
 
 pub type Move = step(Direction) | wait | pull
 
@@ -94,7 +94,7 @@ pub fn Game.play(edit self, move: Move) -> Refusal? {
     if (old @carousel).tile_at(old @ostrich) is :lever(lever) {
       match result {
         none => @gearbox.levers == thrown(old @gearbox.levers, lever)
-        some(:jammed(clash)) => is_true(clash, @gearbox.paces, thrown(@gearbox.levers, lever))
+        some(:jammed(clash)) => is_real_clash(clash, @gearbox.paces, thrown(@gearbox.levers, lever))
           and every amounts: Amounts {
             not obeys(amounts, @gearbox.paces, thrown(@gearbox.levers, lever))
           }
@@ -199,9 +199,9 @@ fn passes(rider: Spot, horse: Spot, amounts: Amounts) -> Bool {
   (rider.ring - horse.ring).abs() == 1 and gain > rider.places_to(horse)
 }
 
-// Whether a rider who stays on this spot will pass the lead horse on the last beat, so long as no
-// lever is pulled.
-pub fn Game.is_winning_spot(self, spot: Spot) -> Bool {
+// A place is gold if a rider who stays on it will pass the lead horse on the last beat, so long as
+// no lever is pulled.
+pub fn Game.is_gold_place(self, spot: Spot) -> Bool {
   claim result == is_gold(self, spot)
 
   if @beats_left == 0 { return false }
@@ -236,7 +236,7 @@ pub fn gold_keeps_its_promise(start: Game) -> Bool {
 
   claim result
 
-  is_promised = start.is_winning_spot(start.ostrich)
+  is_promised = start.is_gold_place(start.ostrich)
   var position = copy start
   while position.beats_left > 0 {
     invariant position.missing.is_empty()
@@ -253,8 +253,8 @@ pub fn gold_keeps_its_promise(start: Game) -> Bool {
   (position.outcome() == :won) == is_promised
 }
 
-// Whether any winning spot can be stood on.
-pub fn Game.has_winning_footing(self) -> Bool {
+// Whether any gold place can be stood on.
+pub fn Game.has_gold_footing(self) -> Bool {
   claim result == any spot: Spot { is_gold_footing(self, spot) }
 
   for ring in 0..ring_count {
@@ -268,7 +268,7 @@ pub fn Game.has_winning_footing(self) -> Bool {
       }
 
       spot = Spot { ring, place }
-      if @is_winning_spot(spot) and @carousel.tile_at(spot).is_footing() { return true }
+      if @is_gold_place(spot) and @carousel.tile_at(spot).is_footing() { return true }
     }
   }
 

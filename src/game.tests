@@ -81,13 +81,13 @@ test "unless she steps, she keeps her place among everything on her ring" (moves
   }
 }
 
-test "waiting passes on the last beat from a winning spot, and from no other" (
+test "waiting passes on the last beat from a gold place, and from no other" (
   moves: List<Move>,
   spare: u8,
 ) {
   var game = new_game(moves.size + 1 + spare % 20)
   for move in moves { _ = game.play(move) }
-  is_promised = game.is_winning_spot(game.ostrich)
+  is_promised = game.is_gold_place(game.ostrich)
   while game.play(:wait) is none {}
   expect game.has_just_passed == is_promised
 }
@@ -95,12 +95,12 @@ test "waiting passes on the last beat from a winning spot, and from no other" (
 fn gold_places(game: Game, ring: gears.Ring) -> List<Int> {
   List
     .filled_by(place_count, place => Int(place))
-    .filter(place => game.is_winning_spot(Spot { ring, place }))
+    .filter(place => game.is_gold_place(Spot { ring, place }))
 }
 
 test "the gold is as wide as her gain on the horse, and moves when he's reversed" {
   expect gold_places(new_game(1), 5) == [4, 5] and gold_places(new_game(3), 5) == [0, 1]
   expect gold_places(new_game(3), each(0, 1, 2, 3, 4, 6)).is_empty()
   expect gold_places(after(4, [:step(:backward), :pull]), 5) == [0, 1, 14, 15]
-  expect not after(1, [:wait]).has_winning_footing()
+  expect not after(1, [:wait]).has_gold_footing()
 }

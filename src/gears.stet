@@ -82,7 +82,7 @@ pub spec fn thrown(levers: [Lever], at: Size) -> [Lever] {
 
 // Both gears are engaged on the ring, and they ask what the clash says, which differs. The rings
 // inside it, which are all that can drive it, turn as they should.
-pub spec fn is_true(clash: Clash, paces: Paces, levers: [Lever]) -> Bool {
+pub spec fn is_real_clash(clash: Clash, paces: Paces, levers: [Lever]) -> Bool {
   clash.first.amount != clash.second.amount and any amounts: Amounts {
     (every ring in 0..clash.ring { ring_obeys(ring, amounts, paces, levers) })
       and is_made(clash.first, clash.ring, amounts, paces, levers)
@@ -120,7 +120,7 @@ pub fn Gearbox.pull(edit self, lever: Size) -> Clash? {
   claim @paces == old @paces
   claim if result is none { @levers == thrown(old @levers, lever) }
   claim if result is some(clash) {
-    self == old self and is_true(clash, @paces, thrown(@levers, lever))
+    self == old self and is_real_clash(clash, @paces, thrown(@levers, lever))
   }
 
   // A lever refuses only if there's no way at all for the rings to turn.
@@ -144,7 +144,7 @@ fn mesh(paces: Paces, levers: [Lever]) -> Meshing {
     obeys(found, paces, levers) and every ring in 0..ring_count { found[ring] != 0 }
   }
 
-  claim if result is :jammed(clash) { is_true(clash, paces, levers) }
+  claim if result is :jammed(clash) { is_real_clash(clash, paces, levers) }
   claim if result is :jammed(_) {
     every other: Amounts { not obeys(other, paces, levers) }
   }

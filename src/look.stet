@@ -49,7 +49,7 @@ pub fn floor_color(game: Game, spot: Spot) -> Color {
   if spot == game.ostrich { return ostrich.style.background }
   if tile is :lead_horse { return cream }
   if tile is :gap { return paint(spot.ring, 24) }
-  if game.is_winning_spot(spot) { return old_gold }
+  if game.is_gold_place(spot) { return old_gold }
 
   is_dark = (spot.place + game.carousel.offsets[spot.ring]) % 2 == 1
   paint(spot.ring, if is_dark { 88 } else { 100 })
@@ -61,9 +61,9 @@ fn paint(ring: Ring, percent: Int) -> Color {
 }
 
 pub fn cell_at(game: Game, spot: Spot) -> Cell {
-  is_winning = game.is_winning_spot(spot)
+  is_gold = game.is_gold_place(spot)
   if spot == game.ostrich {
-    return Cell { ..ostrich, style: Style { ..ostrich.style, underline: is_winning } }
+    return Cell { ..ostrich, style: Style { ..ostrich.style, underline: is_gold } }
   }
 
   tile = match game.carousel.tile_at(spot) {
@@ -72,17 +72,17 @@ pub fn cell_at(game: Game, spot: Spot) -> Cell {
   }
 
   var cell = match tile {
-    :floor if is_winning => winning_floor
-    :gap if is_winning => Cell { glyph: "◇", style: golden }
+    :floor if is_gold => gold_floor
+    :gap if is_gold => Cell { glyph: "◇", style: golden }
     else => tile_cell(tile)
   }
 
   cell.style.background = floor_color(game, spot)
-  cell.style.underline = is_winning and tile is not :floor | :gap
+  cell.style.underline = is_gold and tile is not :floor | :gap
   cell
 }
 
-pub const winning_floor = Cell { glyph: "◆", style: Style { color: cream, background: old_gold } }
+pub const gold_floor = Cell { glyph: "◆", style: Style { color: cream, background: old_gold } }
 
 pub fn tile_cell(tile: Tile) -> Cell {
   (glyph, color): (Text, Color) = match tile {

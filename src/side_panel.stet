@@ -142,7 +142,7 @@ fn legend() {
     (look.tile_cell(:bench), "bench"),
     (look.tile_cell(:pole), "brass pole"),
   ])
-  legend_line([(look.winning_floor, "gold: passes on the last beat")])
+  legend_line([(look.gold_floor, "gold: passes on the last beat")])
 }
 
 fn legend_line(entries: [(look.Cell, Str)]) {

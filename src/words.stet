@@ -78,9 +78,9 @@ fn gathered_text(position: Game, plume: Plume) -> Text {
 
 // What's left to do once she has every plume.
 fn gold_text(position: Game) -> Text {
-  if position.is_winning_spot(position.ostrich) {
+  if position.is_gold_place(position.ostrich) {
     "Hold on! From here she'll pass the lead horse on the very last beat."
-  } else if position.has_winning_footing() {
+  } else if position.has_gold_footing() {
     "She has every plume. Now be on a gold place as the tune ends."
   } else {
     "She has every plume, but as the gears stand there's no gold place to ride."

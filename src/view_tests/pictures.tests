@@ -30,7 +30,7 @@ fn check_pictures(frame: Frame, position: Game) {
     is_bare = tile is :floor or (tile is :plume(plume) and not position.missing.has(plume))
     style = styles[4 + spot.ring][44 + sketch.map_column(position, spot)]
     expect style.underline == (is_gold and (is_hers or not is_bare))
-    expect (style.background == look.winning_floor.style.background) == (is_gold and not is_hers)
+    expect (style.background == look.gold_floor.style.background) == (is_gold and not is_hers)
 
     (column, row) = sketch.wheel_cell(spot)
     expect styles[row][column] == style
