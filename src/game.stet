@@ -1,4 +1,6 @@
 // One ride on the carousel: what each move does, and how the ride is won.
+part game_proofs
+
 import ./carousel {
   Carousel, Direction, Obstacle, Plan, Plume, Spot, find_mark, is_turned, place_count,
 }
@@ -153,6 +155,12 @@ pub fn Game.play(edit self, move: Move) -> Refusal? {
   none
 }
 
+// Whether one turn carries a rider past a horse on the ring beside hers.
+fn passes(rider: Spot, horse: Spot, amounts: Amounts) -> Bool {
+  gain = amounts[rider.ring] - amounts[horse.ring]
+  (rider.ring - horse.ring).abs() == 1 and gain > rider.places_to(horse)
+}
+
 // Whether she could take this step after one wait or more. The step needs a beat of its own.
 pub fn Game.can_step_after_waiting(self, direction: Direction) -> Bool {
   claim result == any waits in 1..@beats_left { allows_step(after_waits(self, waits), direction) }
@@ -170,35 +178,6 @@ pub fn Game.can_step_after_waiting(self, direction: Direction) -> Bool {
   false
 }
 
-spec fn after_waits(start: Game, waits: Int) -> Game {
-  if waits <= 0 { start } else { after_wait(after_waits(start, waits - 1)) }
-}
-
-// Only the prover uses this. A spec function can't assume that a call which edits a value returns.
-fn after_wait(start: Game) -> Game {
-  var position = copy start
-  _ = position.play(:wait)
-  position
-}
-
-// Game.play claims that it accepts just these steps.
-spec fn allows_step(position: Game, direction: Direction) -> Bool {
-  position.beats_left > 0 and position.carousel.landing(position.ostrich, direction) is :lands(_)
-}
-
-// This looks back from the end of a turn: she's beside the horse's ring and ahead of him, by no
-// more than she gained on him in that turn.
-spec fn has_overtaken(rider: Spot, horse: Spot, amounts: Amounts) -> Bool {
-  (rider.ring == horse.ring + 1 or rider.ring == horse.ring - 1)
-    and 1 <= (rider.place - horse.place).floor_mod(16) <= amounts[rider.ring] - amounts[horse.ring]
-}
-
-// Whether one turn carries a rider past a horse on the ring beside hers.
-fn passes(rider: Spot, horse: Spot, amounts: Amounts) -> Bool {
-  gain = amounts[rider.ring] - amounts[horse.ring]
-  (rider.ring - horse.ring).abs() == 1 and gain > rider.places_to(horse)
-}
-
 // A place is gold if a rider who stays on it will pass the lead horse on the last beat, so long as
 // no lever is pulled.
 pub fn Game.is_gold_place(self, spot: Spot) -> Bool {
@@ -212,45 +191,6 @@ pub fn Game.is_gold_place(self, spot: Spot) -> Bool {
     @lead_horse.shifted(turns * amounts[@lead_horse.ring]),
     amounts,
   )
-}
-
-// Where the tune's remaining beats leave this spot, it has just overtaken the lead horse.
-spec fn is_gold(position: Game, spot: Spot) -> Bool {
-  position.beats_left > 0
-    and has_overtaken(
-      at_tune_end(position, spot),
-      at_tune_end(position, position.lead_horse),
-      position.gearbox.amounts,
-    )
-}
-
-spec fn at_tune_end(position: Game, spot: Spot) -> Spot {
-  place = spot.place + position.beats_left * position.gearbox.amounts[spot.ring]
-  Spot { ring: spot.ring, place: place.floor_mod(place_count) }
-}
-
-// Only the prover uses this. Waiting out the tune wins from a gold place, if she has every plume,
-// and from nowhere else.
-pub fn gold_keeps_its_promise(start: Game) -> Bool {
-  require start.beats_left > 0 and start.missing.is_empty()
-
-  claim result
-
-  is_promised = start.is_gold_place(start.ostrich)
-  var position = copy start
-  while position.beats_left > 0 {
-    invariant position.missing.is_empty()
-    invariant is_promised
-      == if position.beats_left > 0 {
-        is_gold(position, position.ostrich)
-      } else {
-        position.outcome() == :won
-      }
-
-    _ = position.play(:wait)
-  }
-
-  (position.outcome() == :won) == is_promised
 }
 
 // Whether any gold place can be stood on.
@@ -273,8 +213,4 @@ pub fn Game.has_gold_footing(self) -> Bool {
   }
 
   false
-}
-
-spec fn is_gold_footing(position: Game, spot: Spot) -> Bool {
-  is_gold(position, spot) and position.carousel.tile_at(spot).is_footing()
 }
