@@ -5,10 +5,16 @@ import ./named
 
 const frame_time = 30ms
 
-pub fn handle(edit app: App) {
+// q does the same on every screen but its own question. Returns whether it took the key.
+pub fn handle_quit_key(edit app: App) -> Bool {
+  if app.screen is :quit_question(_) or not is_typed('q') { return false }
+  if app.has_something_to_lose() { app.ask_to_quit() } else { ui.quit() }
+  true
+}
+
+pub fn handle_screen(edit app: App) {
   match app.screen {
     :quit_question(_) => handle_quit_question_keys(edit app)
-    _ if is_typed('q') => quit_or_ask(edit app)  // That's the same on all the other screens.
     :ride => {
       animate(edit app)
       handle_ride_keys(edit app)
@@ -28,10 +34,6 @@ pub fn handle(edit app: App) {
 // There's no room to ask first.
 pub fn handle_small_window() {
   if is_typed('q') { ui.quit() }
-}
-
-fn quit_or_ask(edit app: App) {
-  if app.has_something_to_lose() { app.ask_to_quit() } else { ui.quit() }
 }
 
 fn animate(edit app: App) {

@@ -53,9 +53,9 @@ fn show_in_window(edit app: App, columns: Size, rows: Size, is_shaded: Bool) {
       "Make the window at least {layout.min_columns} by {layout.min_rows}, or press q to quit."
     )
     controls.handle_small_window()
-  } else {
+  } else if not controls.handle_quit_key(edit app) {
     show_screen(app, columns, is_shaded)
-    controls.handle(edit app)
+    controls.handle_screen(edit app)
   }
 }
 
