@@ -13,6 +13,13 @@ pub fn handle_quit_key(edit app: App) -> Bool {
 }
 
 pub fn handle_screen(edit app: App) {
+  // Only q raises the question about quitting, and nothing changes behind it.
+  claim if old app.screen is :quit_question(_) {
+    app.is_same_but_for_asking(old app)
+  } else {
+    app.screen is not :quit_question(_)
+  }
+
   match app.screen {
     :quit_question(_) => handle_quit_question_keys(edit app)
     :ride => {
