@@ -80,7 +80,8 @@ NOTES.md has the finer rules, and AGENTS.md says where things are in the code.
 - Each step and pull adds one to the score, waits add nothing, and a restart after a move sets it to 0.
 - Only undo discards a move. It brings back an earlier position with its score, and takes back either
   waits alone, or one step, pull or restart.
-- Nothing that's done on one ride changes another, and a move earns a star just when it wins.
+- Nothing that's done on one ride changes another.
+- A move earns a star just when it wins, and undoing, restarting or changing rides takes none away.
 - A hint is gone once its position changes, and the presses of u that it asks for take back just as
   many moves as it says.
 - No key changes a ride while g asks for a number, or while the window is under 40 by 14.
